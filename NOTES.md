@@ -1,0 +1,26 @@
+# Notes
+
+## Open questions about the spec
+- **May rework move a hole's center?** Boring off center also only removes metal, and would save
+  some more parts. The spec speaks only of enlarging, so rework keeps the measured center, and
+  those parts go to engineering review.
+- **Which are the reference features?** Taken to be a center, such as the pilot bore, and a clocking
+  feature, such as a dowel hole, seen in the plane of the flange. Their own sizes and positions
+  aren't judged, and their sizes earn the pattern no sideways shift.
+- **Who scraps a part?** The spec's three answers don't include scrap. A part that enlarging can't
+  save goes to engineering review, and a person decides.
+- **Is there a guard band for measurement uncertainty?** None is given, so a value exactly on its
+  limit passes.
+
+## Rules that must always hold
+1. A part is accepted only if every hole on its drawing was measured, and is within its size limits
+   and its position tolerance.
+2. One alignment serves every hole in the pattern, and it turns the pattern no further than the
+   drawing permits.
+3. Sizes are compared exactly, in whole micrometers. An oversized hole never passes and is never
+   reworked, however well it's placed.
+4. A hole earns extra room for position only if the drawing says so, and only as much as it's
+   larger than its smallest size.
+5. Suggested rework only removes metal, stays within the drawing's limits, and makes the hole pass.
+6. A part isn't reworked if some permitted rotation would pass it, and isn't sent to review if
+   enlarging holes would save it.
