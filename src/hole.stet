@@ -1,0 +1,120 @@
+// Judges one hole, given its diameter and how far it is from its true position. Every length is in
+// whole micrometers, so nothing here is rounded.
+
+must not panic
+
+// Ten meters. Beyond that, an alignment's rounding could outgrow what alignment.stet allows for.
+pub const max_length = 10_000_000
+
+pub type Diameter = Int where 1 <= it <= max_length
+pub type Tolerance = Int where 0 <= it <= max_length
+
+// As on a drawing, this is the diameter of a circle around the true position, so it's twice the
+// distance by which the hole's center is off.
+pub type PositionError = Size
+
+// What the drawing asks of a hole.
+pub data Callout {
+  min_diameter: Diameter,
+  max_diameter: Diameter,
+  position_tolerance: Tolerance,
+  earns_bonus: Bool,  // The tolerance applies at maximum material condition, the circled M.
+} where min_diameter <= max_diameter, "min_diameter is above max_diameter"
+
+// Enlarging the hole about its present center, to any diameter in this range, makes it pass.
+pub data Rework { min_diameter: Diameter, max_diameter: Diameter }
+
+// Enlarging can't save a hole that's `oversized` or `out_of_position`.
+pub type Finding = pass | enlarge(Rework) | oversized | out_of_position
+
+// A margin is how much is left before a limit, and is negative past it.
+pub data Judgment {
+  finding: Finding,
+  diameter: Diameter,
+  margin_above_min: Int,
+  margin_below_max: Int,
+  position_error: PositionError,
+  bonus: Int,
+  position_margin: Int,
+}
+
+// What the drawing means by a good hole.
+pub spec fn conforms(callout: Callout, diameter: Int, position_error: Int) -> Bool {
+  extra_room = if callout.earns_bonus { diameter - callout.min_diameter } else { 0 }
+  callout.min_diameter <= diameter <= callout.max_diameter
+    and position_error <= callout.position_tolerance + extra_room
+}
+
+// The extra position error that a hole earns by its size. Size beyond the limits earns nothing.
+fn Callout.bonus(self, diameter: Diameter) -> Tolerance {
+  if not @earns_bonus { return 0 }
+  diameter.clamp(@min_diameter, @max_diameter) - @min_diameter
+}
+
+// The largest position error that a hole of this diameter may have.
+pub fn Callout.allowed_error(self, diameter: Diameter) -> Int {
+  @position_tolerance + @bonus(diameter)
+}
+
+fn Callout.finding(self, diameter: Diameter, position_error: PositionError) -> Finding {
+  if diameter > @max_diameter { return :oversized }
+  if position_error > @allowed_error(@max_diameter) { return :out_of_position }
+
+  bonus_needed = max(position_error - @position_tolerance, 0)
+  smallest_passing = @min_diameter + bonus_needed
+  if diameter >= smallest_passing { return :pass }
+  :enlarge(Rework { min_diameter: smallest_passing, max_diameter: @max_diameter })
+}
+
+pub fn judge(callout: Callout, diameter: Diameter, position_error: PositionError) -> Judgment {
+  claim (result.finding is :pass) == conforms(callout, diameter, position_error)
+  claim (result.finding is :oversized) == (diameter > callout.max_diameter)
+
+  // Rework only removes metal, and stays within the drawing's limits.
+  claim if result.finding is :enlarge(rework) {
+    diameter < rework.min_diameter
+      and callout.min_diameter <= rework.min_diameter <= rework.max_diameter <= callout.max_diameter
+  }
+
+  // It offers exactly the diameters at which the hole would pass.
+  claim if result.finding is :enlarge(rework) {
+    every size: Int {
+      conforms(callout, size, position_error)
+        == (rework.min_diameter <= size <= rework.max_diameter)
+    }
+  }
+
+  // A hole is given up only if no amount of enlarging would save it.
+  claim if result.finding is :oversized | :out_of_position {
+    every size: Int {
+      size < diameter or not conforms(callout, size, position_error)
+    }
+  }
+
+  // A bolt that fits the worst hole that the drawing describes also fits any hole that passes.
+  claim if result.finding is :pass {
+    diameter - position_error >= callout.min_diameter - callout.position_tolerance
+  }
+
+  claim result.bonus
+    == if callout.earns_bonus {
+      max(min(diameter, callout.max_diameter) - callout.min_diameter, 0)
+    } else {
+      0
+    }
+
+  claim result.diameter == diameter and result.position_error == position_error
+  claim result.margin_above_min == diameter - callout.min_diameter
+  claim result.margin_below_max == callout.max_diameter - diameter
+  claim result.position_margin == callout.position_tolerance + result.bonus - position_error
+
+  Judgment {
+    finding: callout.finding(diameter, position_error),
+    diameter,
+    margin_above_min: diameter - callout.min_diameter,
+    margin_below_max: callout.max_diameter - diameter,
+    position_error,
+    bonus: callout.bonus(diameter),
+    position_margin: callout.allowed_error(diameter) - position_error,
+  }
+}
