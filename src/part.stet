@@ -1,0 +1,119 @@
+// A part as it was drawn and as it was measured. Lengths are in whole micrometers.
+import ./hole { Callout, Diameter }
+
+pub type Coordinate = Int where -hole.max_length <= it <= hole.max_length
+pub data Point { x: Coordinate, y: Coordinate }
+
+pub type HoleId = Text where not it.is_empty(), "can't be empty"
+
+// How far the pattern may turn, either way, from where the clocking feature puts it.
+pub type RotationLimit = F64 where 0.0 <= it <= 180.0
+
+// The reference features. The center locates the part, and the direction from there to the clocking
+// feature orients it.
+pub data Datums { center: Point, clocking: Point? = none }
+  where clocking != center, "the clocking feature is at the center, so it gives no direction"
+
+// A hole's own callout takes the place of the pattern's.
+pub data DrawnHole { id: HoleId, x: Coordinate, y: Coordinate, callout: Callout? = none }
+
+pub data Drawing {
+  datums: Datums,
+  max_rotation_degrees: RotationLimit,
+  callout: Callout,
+  holes: List<DrawnHole>,
+}
+  where not holes.is_empty(), "the drawing has no holes",
+    datums.clocking is not none or max_rotation_degrees == 180.0,
+    "without a clocking feature, max_rotation_degrees has to be 180"
+
+pub data MeasuredHole { id: HoleId, x: Coordinate, y: Coordinate, diameter: Diameter }
+
+// These are in the measuring machine's coordinates, wherever the part sat on its table.
+pub data Measurements { datums: Datums, holes: List<MeasuredHole> }
+
+// The ways in which measurements can fail to describe the drawing's part.
+pub type Mismatch =
+  | drawn_twice(Text)
+  | measured_twice(Text)
+  | not_drawn(Text)
+  | not_measured(Text)
+  | clocking_not_measured
+
+Mismatch is Shown {
+  fn text(self) -> Text {
+    match self {
+      :drawn_twice(id) => "hole {id} is on the drawing twice"
+      :measured_twice(id) => "hole {id} was measured twice"
+      :not_drawn(id) => "hole {id} was measured, but isn't on the drawing"
+      :not_measured(id) => "hole {id} wasn't measured"
+      :clocking_not_measured => "the clocking feature wasn't measured"
+    }
+  }
+}
+
+// One hole, as it was drawn and as it was measured.
+pub data Pair {
+  id: HoleId,
+  callout: Callout,
+  true_position: Point,
+  measured_position: Point,
+  diameter: Diameter,
+}
+
+pub spec fn Pair.is_drawn_as(self, drawn: DrawnHole, drawing: Drawing) -> Bool {
+  @id == drawn.id
+    and @callout == (drawn.callout else drawing.callout)
+    and @true_position == Point { x: drawn.x, y: drawn.y }
+}
+
+pub spec fn Pair.is_measured_as(self, measured: MeasuredHole) -> Bool {
+  @id == measured.id
+    and @diameter == measured.diameter
+    and @measured_position == Point { x: measured.x, y: measured.y }
+}
+
+// Matches holes by their ids, and returns them in the drawing's order.
+pub fn pair_holes(drawing: Drawing, measurements: Measurements) -> List<Pair> {
+  claim if succeeds {
+    result.size == drawing.holes.size and every i, pair in result {
+      pair.is_drawn_as(drawing.holes[i], drawing)
+        and any measured in measurements.holes { pair.is_measured_as(measured) }
+    }
+  }
+
+  var drawn_ids = Set<Text>()
+  for drawn in drawing.holes {
+    if drawn_ids.has(drawn.id) { fail Mismatch.drawn_twice(drawn.id) }
+    drawn_ids.add(drawn.id)
+  }
+
+  var measured_by_id = Map<Text, MeasuredHole>()
+  for measured in measurements.holes {
+    invariant every id, found in measured_by_id { found.id == id and measurements.holes.has(found) }
+
+    if not drawn_ids.has(measured.id) { fail Mismatch.not_drawn(measured.id) }
+    if measured_by_id.has(measured.id) { fail Mismatch.measured_twice(measured.id) }
+    measured_by_id[measured.id] = measured
+  }
+
+  var pairs = List<Pair>()
+  for at, drawn in drawing.holes {
+    invariant pairs.size == at
+    invariant every i, pair in pairs { pair.is_drawn_as(drawing.holes[i], drawing) }
+    invariant every pair in pairs {
+      any measured in measurements.holes { pair.is_measured_as(measured) }
+    }
+
+    measured = measured_by_id.get(drawn.id) else fail Mismatch.not_measured(drawn.id)
+    pairs.push(Pair {
+      id: drawn.id,
+      callout: drawn.callout else drawing.callout,
+      true_position: Point { x: drawn.x, y: drawn.y },
+      measured_position: Point { x: measured.x, y: measured.y },
+      diameter: measured.diameter,
+    })
+  }
+
+  pairs
+}
