@@ -1,0 +1,67 @@
+// Lays the measurements over the drawing, and finds how far each hole is from its true position.
+import vectors { Vec2, vec2 }
+import ./hole { PositionError }
+import ./part { Datums, Mismatch, Point }
+
+// One picometer, in micrometers. A position error is rounded up to a whole micrometer, but this
+// much is forgiven first, so that the rounding in a rotation can't fail a hole that's exactly on
+// its limit. That rounding is several times smaller, even for the largest coordinates.
+const rounding_allowance = 1e-6
+
+// A rigid motion. It slides the measured center onto the drawn one, and then turns the part about
+// that point by the sum of the two angles. Positive angles turn the x axis toward the y axis.
+pub data Alignment {
+  measured_center: Point,
+  drawn_center: Point,
+  datum_rotation_degrees: F64,    // This brings the clocking feature into line.
+  pattern_rotation_degrees: F64,  // This is the further turn that the drawing may permit.
+}
+
+fn offset(from: Point, to: Point) -> Vec2<F64> { vec2(F64(to.x - from.x), F64(to.y - from.y)) }
+
+// The angle that turns one direction into another, from -180 to 180.
+fn degrees_between(from: Vec2<F64>, to: Vec2<F64>) -> F64 {
+  from.cross(to).atan2(from.dot(to)).to_degrees()
+}
+
+// Aligns the part by its reference features alone. The clocking feature only gives a direction, so
+// its distance from the center doesn't matter.
+pub fn to_datums(drawn: Datums, measured: Datums) -> Alignment {
+  var datum_rotation_degrees = 0.0
+  if drawn.clocking is some(drawn_clocking) {
+    measured_clocking = measured.clocking else fail Mismatch.clocking_not_measured
+    datum_rotation_degrees = degrees_between(
+      offset(measured.center, measured_clocking),
+      offset(drawn.center, drawn_clocking),
+    )
+  }
+
+  Alignment {
+    measured_center: measured.center,
+    drawn_center: drawn.center,
+    datum_rotation_degrees,
+    pattern_rotation_degrees: 0.0,
+  }
+}
+
+// Where the hole should be and where it is, as seen from the center along the drawing's axes.
+fn Alignment.overlay(
+  self,
+  true_position: Point,
+  measured_position: Point,
+) -> (Vec2<F64>, Vec2<F64>) {
+  angle = (@datum_rotation_degrees + @pattern_rotation_degrees).to_radians()
+  actual = offset(@measured_center, measured_position).rotate(vec2(angle.cos(), angle.sin()))
+  (offset(@drawn_center, true_position), actual)
+}
+
+pub fn Alignment.position_error(
+  self,
+  true_position: Point,
+  measured_position: Point,
+) -> PositionError {
+  (wanted, actual) = @overlay(true_position, measured_position)
+  error = 2.0 * (actual - wanted).length()
+  (error - rounding_allowance).ceil().to_int(0, 1 << 32)
+    else panic("an alignment's angles are finite")
+}

@@ -1,0 +1,57 @@
+fn at(x: Int, y: Int) -> Point { Point { x, y } }
+
+const clocked_on_x = Datums { center: Point { x: 0, y: 0 }, clocking: Point { x: 1000, y: 0 } }
+
+test "position error is twice the distance, rounded up" {
+  alignment = to_datums(clocked_on_x, clocked_on_x)
+  expect alignment.position_error(at(500, 0), at(500, 0)) == 0
+  expect alignment.position_error(at(500, 0), at(560, 80)) == 200
+  expect alignment.position_error(at(500, 0), at(600, 1)) == 201
+}
+
+test "the clocking feature gives a direction, whatever its distance" {
+  alignment = to_datums(clocked_on_x, Datums { center: at(70, 30), clocking: at(70, 1234) })
+  expect alignment.datum_rotation_degrees == -90.0
+  expect alignment.position_error(at(500, 200), at(70 - 200, 30 + 500)) == 0
+}
+
+test "a clocking feature has to be measured if it's drawn, and is ignored if it isn't" {
+  unclocked = Datums { center: at(0, 0) }
+  expect to_datums(clocked_on_x, unclocked) fails :clocking_not_measured
+  expect to_datums(unclocked, Datums { center: at(0, 0), clocking: at(0, 9) })
+    == to_datums(unclocked, unclocked)
+}
+
+test "a hole on its limit stays there, at the largest coordinates" {
+  far = 10_000_000
+  drawn = Datums { center: at(-far, -far), clocking: at(far, -far) }
+  measured = Datums { center: at(far, far), clocking: at(-far, far) }
+  expect to_datums(drawn, measured).position_error(at(far - 60, far - 80), at(-far, -far)) == 200
+}
+
+type Step = Int where -2000 <= it <= 2000
+type Shift = Int where -1_900_000 <= it <= 1_900_000
+
+// As complex numbers, (a + bi)z and (a - bi)z differ by the same rotation for every z. That gives
+// parts at almost any angle whose exact errors can be worked out in whole numbers.
+test "position error matches exact arithmetic, however the part sat" (
+  a: Step,
+  b: Step,
+  x: Step,
+  y: Step,
+  off_x: Step,
+  off_y: Step,
+  table_x: Shift,
+  table_y: Shift,
+) {
+  if a == 0 and b == 0 { return }
+  drawn = Datums { center: at(7, -9), clocking: at(7 + a, -9 - b) }
+  measured = Datums { center: at(table_x, table_y), clocking: at(table_x + a, table_y + b) }
+  true_position = at(7 + a * x + b * y + off_x, -9 + a * y - b * x + off_y)
+  measured_position = at(table_x + a * x - b * y, table_y + a * y + b * x)
+
+  error = to_datums(drawn, measured).position_error(true_position, measured_position)
+  exact_square = 4 * (off_x * off_x + off_y * off_y)
+  expect error * error >= exact_square
+  expect error == 0 or (error - 1) * (error - 1) < exact_square
+}
