@@ -1,0 +1,52 @@
+// The library's entry point: `inspect` judges a measured part against its drawing.
+import ./alignment { Alignment }
+import ./hole { Callout, Judgment }
+import ./part { Drawing, DrawnHole, HoleId, MeasuredHole, Measurements, Point }
+
+pub type Verdict = accept | rework | engineering_review
+
+pub data HoleReport { id: HoleId, judgment: Judgment }
+
+pub data Report {
+  verdict: Verdict,
+
+  // The least that any hole has left, as measured, in micrometers. Past a limit, it's negative.
+  size_margin: Int,
+  position_margin: Int,
+
+  alignment: Alignment,
+  holes: List<HoleReport>,  // in the drawing's order
+}
+
+fn verdict_on(holes: [HoleReport]) -> Verdict {
+  if holes.any(each => each.judgment.finding is :oversized | :out_of_position) {
+    :engineering_review
+  } else if holes.any(each => each.judgment.finding is :enlarge(_)) {
+    :rework
+  } else {
+    :accept
+  }
+}
+
+fn least_margin(holes: [HoleReport], margin: fn(Judgment) -> Int) -> Int {
+  holes.map(each => margin(each.judgment)).min() else panic("a drawing has at least one hole")
+}
+
+// Fails with a part.Mismatch, and gives no verdict, unless the measurements cover exactly the
+// drawing's holes, and its clocking feature if it has one.
+pub fn inspect(drawing: Drawing, measurements: Measurements) -> Report {
+  pairs = part.pair_holes(drawing, measurements)
+  shared = alignment.to_datums(drawing.datums, measurements.datums)
+  holes = pairs.map(pair => {
+    error = shared.position_error(pair.true_position, pair.measured_position)
+    HoleReport { id: pair.id, judgment: hole.judge(pair.callout, pair.diameter, error) }
+  })
+
+  Report {
+    verdict: verdict_on(holes),
+    size_margin: least_margin(holes, each => min(each.margin_above_min, each.margin_below_max)),
+    position_margin: least_margin(holes, each => each.position_margin),
+    alignment: shared,
+    holes,
+  }
+}
