@@ -1,5 +1,6 @@
 // Lays the measurements over the drawing, and finds how far each hole is from its true position.
 import vectors { Vec2, vec2 }
+import ./arcs { Arc }
 import ./hole { PositionError }
 import ./part { Datums, Mismatch, Point }
 
@@ -64,4 +65,29 @@ pub fn Alignment.position_error(
   error = 2.0 * (actual - wanted).length()
   (error - rounding_allowance).ceil().to_int(0, 1 << 32)
     else panic("an alignment's angles are finite")
+}
+
+// The further turns, in degrees, after which a hole's position error is at most `allowed_error`.
+// There are none if it's too near the center or too far from it.
+pub fn Alignment.turns_that_fit(
+  self,
+  true_position: Point,
+  measured_position: Point,
+  allowed_error: Int,
+) -> Arc? {
+  (wanted, actual) = @overlay(true_position, measured_position)
+
+  // This takes half of the allowance, so that a turn that fits exactly is inside the arc, and
+  // `position_error` still passes the arc's very ends.
+  reach = (F64(allowed_error) + rounding_allowance / 2.0) / 2.0
+  nearest = (wanted.length() - actual.length()).abs()
+  farthest = wanted.length() + actual.length()
+  if reach < nearest { return none }
+  if reach >= farthest { return Arc { middle: 0.0, half_width: 180.0 } }
+
+  // This is the half-angle form of the law of cosines. The usual form loses most of its digits at
+  // the tiny angles that matter here.
+  rise = ((reach - nearest) * (reach + nearest)).sqrt()
+  run = ((farthest - reach) * (farthest + reach)).sqrt()
+  Arc { middle: degrees_between(actual, wanted), half_width: 2.0 * rise.atan2(run).to_degrees() }
 }

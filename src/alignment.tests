@@ -1,3 +1,5 @@
+import random
+
 fn at(x: Int, y: Int) -> Point { Point { x, y } }
 
 const clocked_on_x = Datums { center: Point { x: 0, y: 0 }, clocking: Point { x: 1000, y: 0 } }
@@ -54,4 +56,36 @@ test "position error matches exact arithmetic, however the part sat" (
   exact_square = 4 * (off_x * off_x + off_y * off_y)
   expect error * error >= exact_square
   expect error == 0 or (error - 1) * (error - 1) < exact_square
+}
+
+test "a hole fits at no turn if its radius is wrong, and at every turn if it's at the center" {
+  alignment = to_datums(clocked_on_x, clocked_on_x)
+  expect alignment.turns_that_fit(at(500, 0), at(0, 601), 200) is none
+  expect alignment.turns_that_fit(at(0, 0), at(60, 80), 199) is none
+  expect alignment.turns_that_fit(at(0, 0), at(60, 80), 200)?.half_width == 180.0
+}
+
+// Coordinates go up to their limits here, where rounding is worst.
+test "a hole fits at both ends of its arc, and not just beyond them" (seed: u32) {
+  var rng = random.new(seed)
+  far = 9_999_000
+  center = at(rng.between(-far, far), rng.between(-far, far))
+  (x, y) = (rng.between(-far, far), rng.between(-far, far))
+  if (x - center.x).abs() + (y - center.y).abs() < 5000 { return }
+
+  // The part was measured half a turn around.
+  measured_position = at(-x + rng.between(-50, 50), -y + rng.between(-50, 50))
+  datum_alignment = Alignment {
+    measured_center: at(-center.x, -center.y),
+    drawn_center: center,
+    datum_rotation_degrees: 360.0 * rng.float() - 180.0,
+    pattern_rotation_degrees: 0.0,
+  }
+
+  arc = datum_alignment.turns_that_fit(at(x, y), measured_position, 200) else panic("it's near")
+  for (share, error) in [(-1.0, 200), (1.0, 200), (-1.0001, 201), (1.0001, 201)] {
+    turn = arc.middle + share * arc.half_width
+    turned = Alignment { ..datum_alignment, pattern_rotation_degrees: turn }
+    expect turned.position_error(at(x, y), measured_position) == error
+  }
 }
