@@ -1,5 +1,6 @@
 // The library's entry point: `inspect` judges a measured part against its drawing.
 import ./alignment { Alignment }
+import ./best_fit
 import ./hole { Callout, Judgment }
 import ./part { Drawing, DrawnHole, HoleId, MeasuredHole, Measurements, Point }
 
@@ -36,7 +37,9 @@ fn least_margin(holes: [HoleReport], margin: fn(Judgment) -> Int) -> Int {
 // drawing's holes, and its clocking feature if it has one.
 pub fn inspect(drawing: Drawing, measurements: Measurements) -> Report {
   pairs = part.pair_holes(drawing, measurements)
-  shared = alignment.to_datums(drawing.datums, measurements.datums)
+  on_datums = alignment.to_datums(drawing.datums, measurements.datums)
+  pattern_rotation_degrees = best_fit.rotation(on_datums, pairs, drawing.max_rotation_degrees)
+  shared = Alignment { ..on_datums, pattern_rotation_degrees }
   holes = pairs.map(pair => {
     error = shared.position_error(pair.true_position, pair.measured_position)
     HoleReport { id: pair.id, judgment: hole.judge(pair.callout, pair.diameter, error) }

@@ -59,3 +59,62 @@ test "one hole that can't be saved sends the part to review" {
   expect inspect_ring(0.0, [good, Made { diameter: 7990 }, good, lost]).verdict
     == :engineering_review
 }
+
+// At this radius, 0.01 degrees moves a hole by 69.8 micrometers.
+test "a pattern that's turned as a whole passes only if the drawing lets it turn far enough" {
+  turned = [Made { ahead: 200 }; 4]
+  expect inspect_ring(0.0, turned).verdict == :engineering_review
+
+  partly = inspect_ring(0.01, turned)
+  expect partly.alignment.pattern_rotation_degrees == -0.01
+  expect partly.findings() == [enlarge_to(8061); 4]
+
+  fully = inspect_ring(each(0.03, 180.0), turned)
+  expect fully.verdict == :accept
+  expect fully.alignment.pattern_rotation_degrees.is_near(-0.02865, 0.00001)
+  expect fully.position_margin == 219
+}
+
+test "holes that need opposite turns don't each get their own" {
+  expect inspect_ring(180.0, [Made { ahead: 160 }, good, good, good]).verdict == :accept
+  expect inspect_ring(180.0, [good, good, Made { ahead: -160 }, good]).verdict == :accept
+  expect inspect_ring(180.0, [Made { ahead: 160 }, good, Made { ahead: -160 }, good]).verdict
+    == :engineering_review
+}
+
+test "the rotation favors a small hole, since a large one has more room" {
+  small = Made { diameter: 8000, ahead: 240 }
+  large = Made { diameter: 8100 }
+  report = inspect_ring(1.0, [small, large, large, large])
+  expect report.verdict == :accept
+  expect report.position_margin == 9
+}
+
+test "a hole that fits at just one angle is found" {
+  report = inspect_ring(180.0, [Made { outward: 110 }, Made { ahead: 50 }, good, good])
+  expect (report.verdict, report.position_margin) == (:accept, 0)
+}
+
+test "one hole is reworked, when sharing its error out would cut all four" {
+  report = inspect_ring(1.0, [Made { ahead: 250 }, good, good, good])
+
+  // Errors of 210 and just over 290 leave the same margin on the uncut holes and on the cut one.
+  expect report.findings() == [enlarge_to(8091), :pass, :pass, :pass]
+}
+
+test "all four holes are reworked, when that's what it takes to save the part" {
+  report = inspect_ring(1.0, [Made { ahead: 290 }, good, good, good])
+  expect report.verdict == :rework
+  expect report.findings().all(finding => finding is :enlarge(_))
+}
+
+test "a stray hole doesn't drag the others out of position" {
+  report = inspect_ring(1.0, [good, Made { ahead: 2000 }, good, good])
+  expect report.findings() == [:pass, :out_of_position, :pass, :pass]
+  expect report.alignment.pattern_rotation_degrees == 0.0
+}
+
+test "a ring of the wrong size is still turned into line, so that its errors make sense" {
+  report = inspect_ring(180.0, [Made { outward: 500, ahead: 2000 }; 4])
+  expect report.holes.map(each => each.judgment.position_error) == [1010; 4]
+}

@@ -1,0 +1,80 @@
+// Chooses the one rotation at which a whole pattern is judged. In order of importance, it wants:
+// 1. the fewest holes that enlarging couldn't bring into position
+// 2. the fewest holes to enlarge
+// 3. the most position margin on the tightest hole, taking one that's enlarged at its largest size
+//
+// Each hole is in position over one arc of rotations, so the search compares arcs. It takes no
+// steps that could miss a narrow one.
+import ./alignment { Alignment }
+import ./arcs { Overlap, WeightedArc }
+import ./part { Pair, Point, RotationLimit }
+import ./hole
+
+// No two points are so far apart that their position error is larger than this.
+const largest_error = 12 * hole.max_length
+
+// Something that a rotation should achieve for one hole, and what that's worth.
+data Goal { true_position: Point, measured_position: Point, allowed_error: Int, weight: Size }
+
+// An oversized hole has the same goals as one of the largest size. The part goes to review anyway,
+// but the engineer still needs to know whether that hole is in position.
+fn goals_for(pairs: [Pair]) -> List<Goal> {
+  var goals = List<Goal>()
+  for Pair { callout, true_position, measured_position, diameter, .. } in pairs {
+    // Saving one hole outweighs leaving all of the others uncut.
+    can_be_saved = Goal {
+      true_position,
+      measured_position,
+      allowed_error: callout.allowed_error(callout.max_diameter),
+      weight: pairs.size + 1,
+    }
+
+    goals.push(can_be_saved)
+    if diameter >= callout.min_diameter {
+      goals.push(Goal { ..can_be_saved, allowed_error: callout.allowed_error(diameter), weight: 1 })
+    }
+  }
+
+  goals
+}
+
+// The rotation that meets the greatest weight of goals with `margin` micrometers to spare on each.
+fn best_with_margin(start: Alignment, goals: [Goal], limit: RotationLimit, margin: Int) -> Overlap {
+  fits = goals.filter_map(goal => {
+    allowed_error = goal.allowed_error - margin
+    arc = try start.turns_that_fit(goal.true_position, goal.measured_position, allowed_error)
+    WeightedArc { arc, weight: goal.weight }
+  })
+
+  arcs.heaviest_overlap(fits, limit)
+}
+
+// Returns how many degrees to turn the pattern from `start`.
+pub fn rotation(start: Alignment, pairs: [Pair], limit: RotationLimit) -> F64 {
+  claim -limit <= result <= limit
+
+  goals = goals_for(pairs)
+  var margin = 0, best = best_with_margin(start, goals, limit, margin)
+
+  // If no hole fits at any rotation, the most useful picture is the one where the worst hole misses
+  // by the least. So start from a margin so negative that they all fit.
+  if best.weight == 0 {
+    margin = -largest_error
+    best = best_with_margin(start, goals, limit, margin)
+  }
+
+  // Bisect for the widest margin that gives up no weight.
+  var too_wide = largest_error
+  while too_wide - margin > 1 {
+    trial_margin = margin + (too_wide - margin) / 2
+    trial = best_with_margin(start, goals, limit, trial_margin)
+    if trial.weight == best.weight {
+      margin = trial_margin
+      best = trial
+    } else {
+      too_wide = trial_margin
+    }
+  }
+
+  best.angle
+}
