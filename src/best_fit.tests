@@ -1,0 +1,166 @@
+// Tests the search through `inspect`, on random parts, against a model that tries many rotations.
+import math { tau }
+import random
+import ./hole { Callout }
+import ./inspection { Report, Verdict, inspect }
+import ./part { Datums, Drawing, DrawnHole, MeasuredHole, Measurements }
+
+data Sample { drawing: Drawing, measurements: Measurements }
+
+fn whole(length: F64) -> Int { length.round().to_int() else panic("a length is finite") }
+
+fn polar(center: Point, radius: F64, angle: F64) -> Point {
+  Point { x: center.x + whole(radius * angle.cos()), y: center.y + whole(radius * angle.sin()) }
+}
+
+// A ring whose holes are near their limits, lying anywhere on the table. It's only 2 mm in radius,
+// so that the model's steps are small beside its tolerances.
+fn sample(seed: u32) -> Sample {
+  var rng = random.new(seed)
+  limit = [0.0, 0.1, 0.5, 180.0][rng.below(4)]
+  drawn_center = Point { x: rng.between(-9000, 9000), y: rng.between(-9000, 9000) }
+  center = Point { x: rng.between(-9000, 9000), y: rng.between(-9000, 9000) }
+  seating = tau * rng.float()
+  twist = if limit == 180.0 { tau * rng.float() } else { 0.004 * rng.normal() }
+  scatter = 1.0 + 7.0 * rng.float()
+
+  var drawn = List<DrawnHole>(), measured = List<MeasuredHole>()
+  count = rng.between(1, 8)
+  for i in 0..count {
+    callout = Callout {
+      min_diameter: 500,
+      max_diameter: 520,
+      position_tolerance: rng.between(10, 30),
+      earns_bonus: rng.chance(0.8),
+    }
+
+    angle = tau * F64(i) / F64(count)
+    wanted = polar(drawn_center, 2000.0, angle)
+    stray = scatter * rng.normal() / 2000.0
+    actual = polar(center, 2000.0 + scatter * rng.normal(), seating + twist + angle + stray)
+    drawn.push(DrawnHole { id: "{i}", x: wanted.x, y: wanted.y, callout })
+    measured.push(MeasuredHole {
+      id: "{i}",
+      x: actual.x,
+      y: actual.y,
+      diameter: rng.between(498, 521),
+    })
+  }
+
+  Sample {
+    drawing: Drawing {
+      datums: Datums { center: drawn_center, clocking: polar(drawn_center, 3000.0, 1.0) },
+      max_rotation_degrees: limit,
+      callout: Callout {
+        min_diameter: 1,
+        max_diameter: 1,
+        position_tolerance: 0,
+        earns_bonus: false,
+      },
+      holes: drawn,
+    },
+    measurements: Measurements {
+      datums: Datums { center, clocking: polar(center, 3010.0, 1.0 + seating) },
+      holes: measured,
+    },
+  }
+}
+
+// A point's distance from the center, and its angle from the clocking feature.
+fn seen_from(datums: Datums, x: Int, y: Int) -> (F64, F64) {
+  clocking = datums.clocking else panic("every sample has a clocking feature")
+  (dx, dy) = (F64(x - datums.center.x), F64(y - datums.center.y))
+  zero = F64(clocking.y - datums.center.y).atan2(F64(clocking.x - datums.center.x))
+  (dx.hypot(dy), dy.atan2(dx) - zero)
+}
+
+// Each hole's position error, unrounded, when the pattern is turned by this many degrees.
+fn Sample.errors_at(self, degrees: F64) -> List<F64> {
+  List.filled_by(@drawing.holes.size, i => {
+    (drawn, measured) = (@drawing.holes[i], @measurements.holes[i])
+    (wanted_radius, wanted_angle) = seen_from(@drawing.datums, drawn.x, drawn.y)
+    (radius, angle) = seen_from(@measurements.datums, measured.x, measured.y)
+    apart = angle + degrees.to_radians() - wanted_angle
+    2.0 * (radius * apart.cos() - wanted_radius).hypot(radius * apart.sin())
+  })
+}
+
+// What the spec makes of the part at one rotation.
+data Outcome { lost: Int = 0, cut: Int = 0, margin: F64 = 1e9 }
+
+fn Sample.outcome_at(self, degrees: F64) -> Outcome {
+  var outcome = Outcome {}
+  for i, error in @errors_at(degrees) {
+    callout = @drawing.holes[i].callout else panic("every sample hole has its own callout")
+    diameter = @measurements.holes[i].diameter
+    room = F64(callout.position_tolerance) - error + 1e-9
+    margin_now = room + if callout.earns_bonus { F64(diameter - 500) } else { 0.0 }
+    margin_at_largest = room + if callout.earns_bonus { 20.0 } else { 0.0 }
+    if diameter > 520 or margin_at_largest < 0.0 {
+      outcome.lost += 1
+    } else if diameter < 500 or margin_now < 0.0 {
+      outcome.cut += 1
+    }
+
+    outcome.margin = min(outcome.margin, margin_now)
+  }
+
+  outcome
+}
+
+fn Outcome.verdict(self) -> Verdict {
+  if @lost > 0 { :engineering_review } else if @cut > 0 { :rework } else { :accept }
+}
+
+fn Sample.report(self) -> Report { inspect(@drawing, @measurements) }
+
+test "the report is true of the one rotation that it gives" (seed: u32) {
+  made = sample(seed)
+  report = made.report()
+  degrees = report.alignment.pattern_rotation_degrees
+  expect degrees.abs() <= made.drawing.max_rotation_degrees
+  expect report.verdict == made.outcome_at(degrees).verdict()
+  for i, error in made.errors_at(degrees) {
+    expect error - 1e-5 <= F64(report.holes[i].judgment.position_error) < error + 1.0
+  }
+}
+
+test "no permitted rotation does better" {
+  made = sample(u32(each(0..400)))
+  report = made.report()
+  found = made.outcome_at(report.alignment.pattern_rotation_degrees)
+  limit = made.drawing.max_rotation_degrees
+  steps = if limit == 180.0 { 4000 } else { 100 }
+  for step in -steps..=steps {
+    other = made.outcome_at(limit * F64(step) / F64(steps))
+    if other.lost == 0 { expect found.lost == 0 and found.cut <= other.cut }
+    if other.verdict() == :accept { expect F64(report.position_margin) >= other.margin.floor() }
+  }
+}
+
+test "a part is accepted after its rework, at either end of the suggested ranges" (seed: u32) {
+  var made = sample(seed), rng = random.new(seed)
+  report = made.report()
+  if report.verdict != :rework { return }
+
+  for i, reported in report.holes {
+    if reported.judgment.finding is :enlarge(rework) {
+      sizes = [rework.min_diameter, rework.max_diameter]
+      made.measurements.holes[i].diameter = sizes[rng.below(2)]
+    }
+  }
+
+  expect made.report().verdict == :accept
+}
+
+test "the order of the measurements doesn't matter" (seed: u32) {
+  var made = sample(seed), rng = random.new(seed)
+  report = made.report()
+  rng.shuffle(edit made.measurements.holes)
+  expect made.report() == report
+}
+
+test "the samples reach every verdict often" {
+  verdicts = List.filled_by(400, seed => sample(u32(seed)).report().verdict)
+  for verdict in Verdict.all { expect verdicts.count(given => given == verdict) >= 60 }
+}
