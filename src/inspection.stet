@@ -1,8 +1,8 @@
 // The library's entry point: `inspect` judges a measured part against its drawing.
 import ./alignment { Alignment }
 import ./best_fit
-import ./hole { Callout, Judgment }
-import ./part { Drawing, DrawnHole, HoleId, MeasuredHole, Measurements, Point }
+import ./hole { Judgment }
+import ./part { Drawing, HoleId, Measurements }
 
 pub type Verdict = accept | rework | engineering_review
 
@@ -36,6 +36,55 @@ fn least_margin(holes: [HoleReport], margin: fn(Judgment) -> Int) -> Int {
 // Fails with a part.Mismatch, and gives no verdict, unless the measurements cover exactly the
 // drawing's holes, and its clocking feature if it has one.
 pub fn inspect(drawing: Drawing, measurements: Measurements) -> Report {
+  // Every hole on the drawing is judged by its own callout and measurement, under one alignment.
+  claim if succeeds {
+    result.holes.size == drawing.holes.size and every i, drawn in drawing.holes {
+      result.holes[i].id == drawn.id and any measured in measurements.holes {
+        measured.id == drawn.id
+          and result.holes[i].judgment == hole.judge(
+            drawn.callout else drawing.callout,
+            measured.diameter,
+            result.alignment.position_error(drawn.position(), measured.position()),
+          )
+      }
+    }
+  }
+
+  // That alignment is the datums' own, turned no further than the drawing permits.
+  claim if succeeds {
+    spec on_datums = Alignment { ..result.alignment, pattern_rotation_degrees: 0.0 }
+    identical(on_datums, alignment.to_datums(drawing.datums, measurements.datums))
+      and result.alignment.pattern_rotation_degrees.abs() <= drawing.max_rotation_degrees
+  }
+
+  claim if succeeds {
+    (result.verdict == :accept) == every each in result.holes { each.judgment.finding is :pass }
+  }
+
+  claim if succeeds {
+    (result.verdict == :engineering_review)
+      == any each in result.holes { each.judgment.finding is :oversized | :out_of_position }
+  }
+
+  // The margins never disagree with the verdict.
+  claim if succeeds {
+    (result.verdict == :accept) == (result.size_margin >= 0 and result.position_margin >= 0)
+  }
+
+  // A part with a bad hole is never accepted.
+  claim if succeeds and result.verdict == :accept {
+    every drawn in drawing.holes {
+      any measured in measurements.holes {
+        measured.id == drawn.id
+          and hole.conforms(
+            drawn.callout else drawing.callout,
+            measured.diameter,
+            result.alignment.position_error(drawn.position(), measured.position()),
+          )
+      }
+    }
+  }
+
   pairs = part.pair_holes(drawing, measurements)
   on_datums = alignment.to_datums(drawing.datums, measurements.datums)
   pattern_rotation_degrees = best_fit.rotation(on_datums, pairs, drawing.max_rotation_degrees)

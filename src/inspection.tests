@@ -1,5 +1,5 @@
-import ./hole { Finding, Rework }
-import ./part { Datums, RotationLimit }
+import ./hole { Callout, Finding, Rework }
+import ./part { Datums, DrawnHole, MeasuredHole, Point, RotationLimit }
 
 const bolt_hole = Callout {
   min_diameter: 8000,

@@ -17,6 +17,8 @@ pub data Datums { center: Point, clocking: Point? = none }
 // A hole's own callout takes the place of the pattern's.
 pub data DrawnHole { id: HoleId, x: Coordinate, y: Coordinate, callout: Callout? = none }
 
+pub fn DrawnHole.position(self) -> Point { Point { x: @x, y: @y } }
+
 pub data Drawing {
   datums: Datums,
   max_rotation_degrees: RotationLimit,
@@ -28,6 +30,8 @@ pub data Drawing {
     "without a clocking feature, max_rotation_degrees has to be 180"
 
 pub data MeasuredHole { id: HoleId, x: Coordinate, y: Coordinate, diameter: Diameter }
+
+pub fn MeasuredHole.position(self) -> Point { Point { x: @x, y: @y } }
 
 // These are in the measuring machine's coordinates, wherever the part sat on its table.
 pub data Measurements { datums: Datums, holes: List<MeasuredHole> }
@@ -64,13 +68,13 @@ pub data Pair {
 pub spec fn Pair.is_drawn_as(self, drawn: DrawnHole, drawing: Drawing) -> Bool {
   @id == drawn.id
     and @callout == (drawn.callout else drawing.callout)
-    and @true_position == Point { x: drawn.x, y: drawn.y }
+    and @true_position == drawn.position()
 }
 
 pub spec fn Pair.is_measured_as(self, measured: MeasuredHole) -> Bool {
   @id == measured.id
     and @diameter == measured.diameter
-    and @measured_position == Point { x: measured.x, y: measured.y }
+    and @measured_position == measured.position()
 }
 
 // Matches holes by their ids, and returns them in the drawing's order.
@@ -109,8 +113,8 @@ pub fn pair_holes(drawing: Drawing, measurements: Measurements) -> List<Pair> {
     pairs.push(Pair {
       id: drawn.id,
       callout: drawn.callout else drawing.callout,
-      true_position: Point { x: drawn.x, y: drawn.y },
-      measured_position: Point { x: measured.x, y: measured.y },
+      true_position: drawn.position(),
+      measured_position: measured.position(),
       diameter: measured.diameter,
     })
   }
