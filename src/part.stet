@@ -1,4 +1,5 @@
 // A part as it was drawn and as it was measured. Lengths are in whole micrometers.
+import json { Json }
 import ./hole { Callout, Diameter }
 
 pub type Coordinate = Int where -hole.max_length <= it <= hole.max_length
@@ -35,6 +36,9 @@ pub fn MeasuredHole.position(self) -> Point { Point { x: @x, y: @y } }
 
 // These are in the measuring machine's coordinates, wherever the part sat on its table.
 pub data Measurements { datums: Datums, holes: List<MeasuredHole> }
+
+pub Drawing is Json
+pub Measurements is Json
 
 // The ways in which measurements can fail to describe the drawing's part.
 pub type Mismatch =

@@ -1,0 +1,52 @@
+// Writes a report as text, for a person to read.
+import unicode
+import ./hole { Finding }
+import ./inspection { HoleReport, Report, Verdict }
+
+table headline(verdict: Verdict) -> Str {
+  :accept             => "ACCEPT"
+  :rework             => "REWORK: enlarge the marked holes about their present centers"
+  :engineering_review => "ENGINEERING REVIEW: enlarging can't save this part, so cut nothing yet"
+}
+
+fn describe(finding: Finding) -> Text {
+  match finding {
+    :pass => "pass"
+    :enlarge(rework) => "enlarge to {rework.min_diameter}..{rework.max_diameter}"
+    :oversized => "oversized"
+    :out_of_position => "out of position"
+  }
+}
+
+fn row(reported: HoleReport) -> List<Text> {
+  judgment = reported.judgment
+  [
+    reported.id,
+    "{judgment.diameter}",
+    "{judgment.margin_above_min}",
+    "{judgment.margin_below_max}",
+    "{judgment.position_error}",
+    "{judgment.bonus}",
+    "{judgment.position_margin}",
+    describe(judgment.finding),
+  ]
+}
+
+pub fn write(report: Report) -> Text {
+  var rows: List<List<Text>> = [
+    ["hole", "diameter", "above min", "below max", "position", "bonus", "margin", "finding"],
+  ]
+
+  for reported in report.holes { rows.push(row(reported)) }
+  holes = unicode.format_table(rows, [:left, :right, :right, :right, :right, :right, :right, :left])
+  to_datums = report.alignment.datum_rotation_degrees.to_fixed(6)
+  to_best_fit = report.alignment.pattern_rotation_degrees.to_fixed(6)
+
+  """
+    {headline(report.verdict)}
+    Least margins, in micrometers: size {report.size_margin}, position {report.position_margin}
+    Rotation, in degrees: {to_datums} to the datums, then {to_best_fit} to fit the pattern
+
+    {holes}
+    """
+}
