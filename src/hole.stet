@@ -3,6 +3,8 @@
 
 must not panic
 
+import json { Json }
+
 // Ten meters. Beyond that, an alignment's rounding could outgrow what alignment.stet allows for.
 pub const max_length = 10_000_000
 
@@ -26,6 +28,8 @@ pub data Rework { min_diameter: Diameter, max_diameter: Diameter }
 
 // Enlarging can't save a hole that's `oversized` or `out_of_position`.
 pub type Finding = pass | enlarge(Rework) | oversized | out_of_position
+
+pub Finding is Json { tag = :member("type") }
 
 // A margin is how much is left before a limit, and is negative past it.
 pub data Judgment {

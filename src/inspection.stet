@@ -1,4 +1,5 @@
 // The library's entry point: `inspect` judges a measured part against its drawing.
+import json { Json }
 import ./alignment { Alignment }
 import ./best_fit
 import ./hole { Judgment }
@@ -18,6 +19,8 @@ pub data Report {
   alignment: Alignment,
   holes: List<HoleReport>,  // in the drawing's order
 }
+
+pub Report is Json
 
 fn verdict_on(holes: [HoleReport]) -> Verdict {
   if holes.any(each => each.judgment.finding is :oversized | :out_of_position) {

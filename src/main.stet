@@ -1,4 +1,4 @@
-// acceptance DRAWING MEASUREMENTS
+// acceptance [--json] DRAWING MEASUREMENTS
 //
 // Reads the two JSON files, prints the library's report, and gives the verdict as the exit code.
 import cli
@@ -14,9 +14,12 @@ import ./summary
 data Options {
   drawing: cli.File,       // a JSON file, with lengths in whole micrometers
   measurements: cli.File,  // the same
+  as_json: Bool,           // print the report as JSON
 }
 
-Options is cli.Cli { drawing as "DRAWING", measurements as "MEASUREMENTS" }
+Options is cli.Cli {
+  drawing as "DRAWING", measurements as "MEASUREMENTS", as_json as "--json"
+}
 
 // These skip 1 and 2, so that a script can't take a run that failed for a verdict.
 table exit_code(verdict: Verdict) -> u8 {
@@ -46,7 +49,8 @@ fn main() -> u8 {
     return io.report(2, "acceptance: {system.unquoted_line(e.message)}")
   }
 
-  io.write_stdout(summary.write(report)) catch e {
+  text = if options.as_json { json.encode(report) + "\n" } else { summary.write(report) }
+  io.write_stdout(text) catch e {
     return io.report(1, "acceptance: the report is incomplete: {e}")
   }
 

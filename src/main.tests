@@ -53,6 +53,23 @@ test "each verdict has its own exit code" with scenarios {
   })
 }
 
+test "--json prints the library's whole report" with scenarios {
+  report =
+    inspection.inspect(json.decode<Drawing>(drawing), json.decode<Measurements>(reworkable_part))
+
+  with_tool(() => {
+    write_file("drawing", drawing)
+    write_file("part", reworkable_part)
+    outcome = run_command("--json drawing part")
+    expect outcome.exit_code == 3
+    expect json.decode<Report>(outcome.stdout) == report
+    expect outcome.stdout.starts_with(
+      `{"verdict":"rework","size_margin":-12,"position_margin":-36,`
+    )
+    expect outcome.stdout.contains(`{"type":"enlarge","min_diameter":8057,"max_diameter":8100}`)
+  })
+}
+
 test "a drawing that makes no sense gets no verdict" with scenarios {
   (written, mistake, message) = each(
     (": 8000", ": 8200", `"callout": min_diameter is above max_diameter`),
