@@ -118,3 +118,55 @@ test "a ring of the wrong size is still turned into line, so that its errors mak
   report = inspect_ring(180.0, [Made { outward: 500, ahead: 2000 }; 4])
   expect report.holes.map(each => each.judgment.position_error) == [1010; 4]
 }
+
+test "an oversized hole is fitted with the rest, and still sends the part to review" {
+  report = inspect_ring(1.0, [Made { diameter: 8101, ahead: 200 }, good, good, good])
+
+  // Errors of 240 and 160 leave the same margin, against the 300 and 220 that are allowed.
+  expect (report.verdict, report.size_margin, report.position_margin)
+    == (:engineering_review, -1, 60)
+}
+
+type Step = Int where -2000 <= it <= 2000
+
+// As complex numbers, (a + bi)z and (a - bi)z differ by the same rotation for every z.
+test "a perfect part with no tolerance at all is accepted at any angle" (
+  a: Step,
+  b: Step,
+  first: (Step, Step),
+  others: List<(Step, Step)>,
+) {
+  var drawn = List<DrawnHole>(), measured = List<MeasuredHole>()
+  for i, (x, y) in others + [first] {
+    drawn.push(DrawnHole { id: "{i}", x: a * x + b * y, y: a * y - b * x })
+    measured.push(MeasuredHole { id: "{i}", x: a * x - b * y, y: a * y + b * x, diameter: 8000 })
+  }
+
+  datums = Datums { center: Point { x: 0, y: 0 } }
+  callout = Callout { ..bolt_hole, position_tolerance: 0 }
+  drawing = Drawing { datums, max_rotation_degrees: 180.0, callout, holes: drawn }
+  report = inspect(drawing, Measurements { datums, holes: measured })
+  expect (report.verdict, report.position_margin) == (:accept, 0)
+}
+
+test "any part that matches its drawing's ids is judged, however wild its numbers" (
+  drawn_datums: Datums,
+  measured_datums: Datums,
+  limit: RotationLimit,
+  holes: List<(Callout, Point, Point, hole.Diameter)>,
+) {
+  if holes.is_empty() or (drawn_datums.clocking is not none and measured_datums.clocking is none) {
+    return
+  }
+
+  var drawn = List<DrawnHole>(), measured = List<MeasuredHole>()
+  for i, (callout, wanted, actual, diameter) in holes {
+    drawn.push(DrawnHole { id: "{i}", x: wanted.x, y: wanted.y, callout })
+    measured.push(MeasuredHole { id: "{i}", x: actual.x, y: actual.y, diameter })
+  }
+
+  max_rotation_degrees = if drawn_datums.clocking is none { 180.0 } else { limit }
+  drawing = Drawing { datums: drawn_datums, max_rotation_degrees, callout: bolt_hole, holes: drawn }
+  report = inspect(drawing, Measurements { datums: measured_datums, holes: measured })
+  expect report.holes.size == holes.size
+}
