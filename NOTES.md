@@ -24,3 +24,19 @@
 5. Suggested rework only removes metal, stays within the drawing's limits, and makes the hole pass.
 6. A part isn't reworked if some permitted rotation would pass it, and isn't sent to review if
    enlarging holes would save it.
+
+## Other rules
+- A drawing has one pattern. Patterns that may turn separately are inspected separately.
+- The pattern turns about the center datum, and never slides. The clocking feature gives only a
+  direction. If the drawing has none, a measured one is ignored.
+- Among the permitted rotations, the one chosen leaves the fewest holes that enlarging can't bring
+  into position, then the fewest to enlarge, then the widest position margin, in whole micrometers,
+  on the tightest hole. For that margin, a hole to be enlarged counts at its largest size, and one
+  that can't be brought into position is left out. No turn is made if none does better.
+- If no hole can be brought into position, the rotation is the one where the worst misses by least.
+- Position error is rounded up to a whole micrometer, after one picometer is forgiven for
+  floating-point rounding. That's why lengths are limited to 10 m.
+- An undersized hole has no bonus, and an oversized one has only that of the largest size.
+- A report for engineering review still shows which holes could be enlarged, but says not to cut.
+- Holes are matched by their exact ids. A hole that's missing, repeated or not on the drawing gets
+  the part no verdict, and so does an unknown field in a file, or a length with a decimal point.
