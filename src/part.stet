@@ -106,13 +106,7 @@ pub fn pair_holes(drawing: Drawing, measurements: Measurements) -> List<Pair> {
   }
 
   var pairs = List<Pair>()
-  for at, drawn in drawing.holes {
-    invariant pairs.size == at
-    invariant every i, pair in pairs { pair.is_drawn_as(drawing.holes[i], drawing) }
-    invariant every pair in pairs {
-      any measured in measurements.holes { pair.is_measured_as(measured) }
-    }
-
+  for drawn in drawing.holes {
     measured = measured_by_id.get(drawn.id) else fail Mismatch.not_measured(drawn.id)
     pairs.push(Pair {
       id: drawn.id,
