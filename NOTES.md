@@ -32,7 +32,7 @@
 - Among the permitted rotations, the one chosen leaves the fewest holes that enlarging can't bring
   into position, then the fewest to enlarge, then the widest position margin, in whole micrometers,
   on the tightest hole. For that margin, a hole to be enlarged counts at its largest size, and one
-  that can't be brought into position is left out. No turn is made if none does better.
+  that can't be brought into position is left out. In a tie, the pattern stays on its datums.
 - If no hole can be brought into position, the rotation is the one where the worst misses by least.
 - Position error is rounded up to a whole micrometer, after one picometer is forgiven for
   floating-point rounding. That's why lengths are limited to 10 m.
