@@ -1,3 +1,4 @@
+import math { tau }
 import ./hole { Callout, Finding, Rework }
 import ./part { Datums, DrawnHole, MeasuredHole, Point, RotationLimit }
 
@@ -8,8 +9,6 @@ const bolt_hole = Callout {
   earns_bonus: true,
 }
 
-// Four holes, 400 mm from the center, on the axes.
-const directions = [(1, 0), (0, 1), (-1, 0), (0, -1)]
 const radius = 400_000
 
 // How a hole was made. It's `ahead` if it's too far counterclockwise.
@@ -17,17 +16,24 @@ data Made { diameter: Int = 8020, outward: Int = 0, ahead: Int = 0 }
 
 const good = Made {}
 
+fn whole(length: F64) -> Int { length.round().to_int() else panic("a length is finite") }
+
+fn turned_by(angle: F64, x: Int, y: Int) -> Point {
+  Point {
+    x: whole(F64(x) * angle.cos() - F64(y) * angle.sin()),
+    y: whole(F64(y) * angle.cos() + F64(x) * angle.sin()),
+  }
+}
+
+// The holes are evenly spaced, 400 mm from the center, so a ring of four has them on the axes.
 fn inspect_ring(max_rotation_degrees: RotationLimit, made: [Made]) -> Report {
   var drawn = List<DrawnHole>(), measured = List<MeasuredHole>()
-  for i, (x, y) in directions {
-    Made { diameter, outward, ahead } = made[i]
-    drawn.push(DrawnHole { id: "{i + 1}", x: x * radius, y: y * radius })
-    measured.push(MeasuredHole {
-      id: "{i + 1}",
-      x: x * (radius + outward) - y * ahead,
-      y: y * (radius + outward) + x * ahead,
-      diameter,
-    })
+  for i, Made { diameter, outward, ahead } in made {
+    angle = tau * F64(i) / F64(made.size)
+    wanted = turned_by(angle, radius, 0)
+    actual = turned_by(angle, radius + outward, ahead)
+    drawn.push(DrawnHole { id: "{i + 1}", x: wanted.x, y: wanted.y })
+    measured.push(MeasuredHole { id: "{i + 1}", x: actual.x, y: actual.y, diameter })
   }
 
   datums = Datums { center: Point { x: 0, y: 0 }, clocking: Point { x: 300_000, y: 0 } }
@@ -36,6 +42,8 @@ fn inspect_ring(max_rotation_degrees: RotationLimit, made: [Made]) -> Report {
 }
 
 fn Report.findings(self) -> List<Finding> { @holes.map(each => each.judgment.finding) }
+
+fn Report.errors(self) -> List<Int> { @holes.map(each => Int(each.judgment.position_error)) }
 
 fn enlarge_to(min_diameter: Int) -> Finding {
   :enlarge(Rework { min_diameter, max_diameter: 8100 })
@@ -102,10 +110,31 @@ test "one hole is reworked, when sharing its error out would cut all four" {
   expect report.findings() == [enlarge_to(8091), :pass, :pass, :pass]
 }
 
-test "all four holes are reworked, when that's what it takes to save the part" {
-  report = inspect_ring(1.0, [Made { ahead: 290 }, good, good, good])
+test "every hole is reworked, however many there are, when that's what it takes to save the part" {
+  var made = List.filled(each(4, 8, 24, 200, 1000), good)
+  made[0] = Made { ahead: 290 }
+  report = inspect_ring(1.0, made)
   expect report.verdict == :rework
   expect report.findings().all(finding => finding is :enlarge(_))
+}
+
+test "no good hole is cut to favor undersized ones, which have to be cut anyway" {
+  small = Made { diameter: 7999, ahead: 240 }
+  report = inspect_ring(1.0, [small, small, small, good])
+  expect report.findings() == [enlarge_to(8081), enlarge_to(8081), enlarge_to(8081), :pass]
+}
+
+test "an undersized hole's margin counts at its largest size" {
+  other = Made { diameter: 8021 }
+  report = inspect_ring(1.0, [Made { diameter: 7999, ahead: 100 }, other, other, other])
+
+  // Errors of 139.5 and 60.5 leave the same margin, against the 300 and 221 that are allowed.
+  expect report.errors() == [140, 61, 61, 61]
+}
+
+test "a hole of exactly the smallest size is left uncut, if a turn can pass it" {
+  report = inspect_ring(1.0, [Made { diameter: 8000, ahead: 200 }, good, good, good])
+  expect (report.verdict, report.position_margin) == (:accept, 9)
 }
 
 test "a stray hole doesn't drag the others out of position" {
@@ -116,7 +145,33 @@ test "a stray hole doesn't drag the others out of position" {
 
 test "a ring of the wrong size is still turned into line, so that its errors make sense" {
   report = inspect_ring(180.0, [Made { outward: 500, ahead: 2000 }; 4])
-  expect report.holes.map(each => each.judgment.position_error) == [1010; 4]
+  expect report.errors() == [1010; 4]
+}
+
+test "a ring that's drawn in the wrong units is turned into line too" {
+  report = inspect_ring(180.0, [Made { outward: 5_600_000, ahead: 4_500_000 }; 4])
+
+  // The holes are 7.5 m from the center, and should be 0.4 m from it.
+  expect report.errors() == [14_200_000; 4]
+}
+
+test "a hole that's as far off as any can be is still turned toward its place" {
+  far = hole.max_length
+  drawing = Drawing {
+    datums: Datums { center: Point { x: -far, y: -far }, clocking: Point { x: 0, y: -far } },
+    max_rotation_degrees: 1.0,
+    callout: bolt_hole,
+    holes: [DrawnHole { id: "1", x: far, y: far }],
+  }
+
+  report = inspect(drawing, Measurements {
+    datums: Datums { center: Point { x: far - 1, y: far }, clocking: Point { x: far, y: far } },
+    holes: [MeasuredHole { id: "1", x: -far, y: -far, diameter: 8020 }],
+  })
+
+  // It's straight across the center from its place, so either way is nearer.
+  expect report.alignment.pattern_rotation_degrees.abs() == 1.0
+  expect report.errors() == [113_132_776]
 }
 
 test "an oversized hole is fitted with the rest, and still sends the part to review" {
