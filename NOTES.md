@@ -34,6 +34,8 @@
   on the tightest hole. For that margin, a hole to be enlarged counts at its largest size, and one
   that can't be brought into position is left out. In a tie, the pattern stays on its datums.
 - If no hole can be brought into position, the rotation is the one where the worst misses by least.
+  An undersized hole's miss is taken at its largest size, and any other's at its present size.
+- In choosing the rotation, an oversized hole counts as one of the largest size.
 - Position error is rounded up to a whole micrometer, after one picometer is forgiven for
   floating-point rounding. That's why lengths are limited to 10 m.
 - An undersized hole has no bonus, and an oversized one has only that of the largest size.

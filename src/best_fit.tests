@@ -112,6 +112,54 @@ fn Outcome.verdict(self) -> Verdict {
   if @lost > 0 { :engineering_review } else if @cut > 0 { :rework } else { :accept }
 }
 
+// How well a rotation meets NOTES.md's order of preference. The greater rank is the better one.
+type Rank = (Int, Int, Int)
+
+fn Sample.rank(self, errors: [Int]) -> Rank {
+  var lost = 0, cut = 0, tightest = Int.max_value(), worst_miss = 0
+  for i, error in errors {
+    callout = @drawing.holes[i].callout else panic("every sample hole has its own callout")
+    size = min(@measurements.holes[i].diameter, callout.max_diameter)
+    is_undersized = size < callout.min_diameter
+    at_largest = margin_at(callout, callout.max_diameter, error)
+    margin = if is_undersized { at_largest } else { margin_at(callout, size, error) }
+    if at_largest < 0 {
+      lost += 1
+      worst_miss = max(worst_miss, -margin)
+    } else if is_undersized or margin < 0 {
+      cut += 1
+      tightest = min(tightest, at_largest)
+    } else {
+      tightest = min(tightest, margin)
+    }
+  }
+
+  (-lost, -cut, if lost == errors.size { -worst_miss } else { tightest })
+}
+
+fn margin_at(callout: Callout, size: Int, error: Int) -> Int {
+  bonus = if callout.earns_bonus { size - callout.min_diameter } else { 0 }
+  callout.position_tolerance + bonus - error
+}
+
+fn Sample.rank_at(self, degrees: F64) -> Rank {
+  @rank(@errors_at(degrees).map(error => whole((error - 1e-9).ceil())))
+}
+
+fn Sample.expect_best_rank(self, rivals: [F64]) {
+  report = @report()
+  found = @rank(report.holes.map(each => Int(each.judgment.position_error)))
+  for degrees in rivals { expect found >= @rank_at(degrees) }
+
+  // In a tie, the pattern stays on its datums.
+  if report.alignment.pattern_rotation_degrees != 0.0 { expect found > @rank_at(0.0) }
+}
+
+// Evenly spaced rotations from `-reach` to `reach`.
+fn sweep(reach: F64, steps: Int) -> List<F64> {
+  List.filled_by(2 * steps + 1, step => reach * (F64(step - steps) / F64(steps)))
+}
+
 fn Sample.report(self) -> Report { inspect(@drawing, @measurements) }
 
 test "the report is true of the one rotation that it gives" (seed: u32) {
@@ -136,6 +184,12 @@ test "no permitted rotation does better" {
     if other.lost == 0 { expect found.lost == 0 and found.cut <= other.cut }
     if other.verdict() == :accept { expect F64(report.position_margin) >= other.margin.floor() }
   }
+}
+
+test "no permitted rotation comes earlier in the order of preference, whatever the verdict" {
+  made = sample(u32(each(0..400)))
+  limit = made.drawing.max_rotation_degrees
+  made.expect_best_rank(sweep(limit, if limit == 180.0 { 4000 } else { 100 }))
 }
 
 test "a part is accepted after its rework, at either end of the suggested ranges" (seed: u32) {
