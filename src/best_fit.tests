@@ -5,7 +5,23 @@ import ./hole { Callout }
 import ./inspection { Report, Verdict, inspect }
 import ./part { Datums, Drawing, DrawnHole, MeasuredHole, Measurements }
 
+data Hole { callout: Callout, wanted: Point, actual: Point, diameter: Int }
 data Sample { drawing: Drawing, measurements: Measurements }
+
+// Each hole has its own callout, so the pattern's is one that would show if it were used.
+fn Sample.new(max_rotation_degrees: F64, drawn: Datums, measured: Datums, holes: [Hole]) -> Sample {
+  callout = Callout { min_diameter: 1, max_diameter: 1, position_tolerance: 0, earns_bonus: false }
+  var drawn_holes = List<DrawnHole>(), measured_holes = List<MeasuredHole>()
+  for i, Hole { callout: own, wanted, actual, diameter } in holes {
+    drawn_holes.push(DrawnHole { id: "{i}", x: wanted.x, y: wanted.y, callout: own })
+    measured_holes.push(MeasuredHole { id: "{i}", x: actual.x, y: actual.y, diameter })
+  }
+
+  Sample {
+    drawing: Drawing { datums: drawn, max_rotation_degrees, callout, holes: drawn_holes },
+    measurements: Measurements { datums: measured, holes: measured_holes },
+  }
+}
 
 fn whole(length: F64) -> Int { length.round().to_int() else panic("a length is finite") }
 
@@ -24,7 +40,7 @@ fn sample(seed: u32) -> Sample {
   twist = if limit == 180.0 { tau * rng.float() } else { 0.004 * rng.normal() }
   scatter = 1.0 + 7.0 * rng.float()
 
-  var drawn = List<DrawnHole>(), measured = List<MeasuredHole>()
+  var holes = List<Hole>()
   count = rng.between(1, 8)
   for i in 0..count {
     callout = Callout {
@@ -38,32 +54,90 @@ fn sample(seed: u32) -> Sample {
     wanted = polar(drawn_center, 2000.0, angle)
     stray = scatter * rng.normal() / 2000.0
     actual = polar(center, 2000.0 + scatter * rng.normal(), seating + twist + angle + stray)
-    drawn.push(DrawnHole { id: "{i}", x: wanted.x, y: wanted.y, callout })
-    measured.push(MeasuredHole {
-      id: "{i}",
-      x: actual.x,
-      y: actual.y,
-      diameter: rng.between(498, 521),
+    holes.push(Hole { callout, wanted, actual, diameter: rng.between(498, 521) })
+  }
+
+  drawn = Datums { center: drawn_center, clocking: polar(drawn_center, 3000.0, 1.0) }
+  measured = Datums { center, clocking: polar(center, 3010.0, 1.0 + seating) }
+  Sample(limit, drawn, measured, holes)
+}
+
+// A casing of real size, with a few stray or undersized holes for the many good ones to outvote.
+fn casing(seed: u32) -> Sample {
+  var rng = random.new(seed)
+  limit = [0.01, 0.03, 1.0, 180.0][rng.below(4)]
+  origin = Point { x: 0, y: 0 }
+  center = Point { x: rng.between(500_000, 900_000), y: rng.between(500_000, 900_000) }
+  seating = tau * rng.float()
+  twist = 60.0 * rng.normal()
+  scatter = [0.0, 5.0, 20.0][rng.below(3)]
+  callout = Callout {
+    min_diameter: 8000,
+    max_diameter: 8100,
+    position_tolerance: 200,
+    earns_bonus: true,
+  }
+
+  var holes = List<Hole>()
+  count = [24, 36, 72, 200][rng.below(4)]
+  for i in 0..count {
+    is_stray = rng.below(count) < 2
+    ahead = twist + if is_stray { F64(rng.between(-320, 320)) } else { scatter * rng.normal() }
+    angle = tau * F64(i) / F64(count)
+    holes.push(Hole {
+      callout,
+      wanted: polar(origin, 4e5, angle),
+      actual: polar(center, 4e5 + scatter * rng.normal(), seating + angle + ahead / 4e5),
+      diameter: if rng.below(count) < 2 {
+        rng.between(7950, 8110)
+      } else {
+        rng.between(8000, 8040)
+      },
     })
   }
 
-  Sample {
-    drawing: Drawing {
-      datums: Datums { center: drawn_center, clocking: polar(drawn_center, 3000.0, 1.0) },
-      max_rotation_degrees: limit,
+  drawn = Datums { center: origin, clocking: polar(origin, 3e5, 0.0) }
+  Sample(limit, drawn, Datums { center, clocking: polar(center, 3e5, seating) }, holes)
+}
+
+fn anywhere(edit rng: random.Rng, scale: Int) -> Point {
+  Point { x: rng.between(-scale, scale), y: rng.between(-scale, scale) }
+}
+
+fn any_datums(edit rng: random.Rng, scale: Int) -> Datums {
+  center = anywhere(edit rng, scale - 1)
+  Datums { center, clocking: Point { x: center.x + 1, y: rng.between(-scale, scale) } }
+}
+
+// A part that has nothing to do with its drawing, at any scale from 10 micrometers to 10 meters.
+// Its arcs are wide, and often no hole fits at all.
+fn jumble(seed: u32) -> Sample {
+  var rng = random.new(seed)
+  limit = [5.0, 90.0, 179.0, 180.0][rng.below(4)]
+  scale = 10.pow(rng.between(1, 7))
+  largest_tolerance = scale / [1, 1, 10, 1000][rng.below(4)]
+  spread = scale / [1, 4, 8][rng.below(3)]
+
+  var holes = List<Hole>()
+  for _ in 0..rng.between(1, 6) {
+    min_diameter = rng.between(2, scale / 2)
+    max_diameter = min_diameter + rng.between(0, largest_tolerance / 3)
+    position_tolerance = rng.between(0, largest_tolerance)
+    within_limits = rng.between(min_diameter, max_diameter)
+    holes.push(Hole {
       callout: Callout {
-        min_diameter: 1,
-        max_diameter: 1,
-        position_tolerance: 0,
-        earns_bonus: false,
+        min_diameter,
+        max_diameter,
+        position_tolerance,
+        earns_bonus: rng.chance(0.8),
       },
-      holes: drawn,
-    },
-    measurements: Measurements {
-      datums: Datums { center, clocking: polar(center, 3010.0, 1.0 + seating) },
-      holes: measured,
-    },
+      wanted: anywhere(edit rng, spread),
+      actual: anywhere(edit rng, spread),
+      diameter: if rng.chance(0.7) { within_limits } else { rng.between(1, scale) },
+    })
   }
+
+  Sample(limit, any_datums(edit rng, spread), any_datums(edit rng, spread), holes)
 }
 
 // A point's distance from the center, and its angle from the clocking feature.
@@ -148,7 +222,12 @@ fn Sample.rank_at(self, degrees: F64) -> Rank {
 
 fn Sample.expect_best_rank(self, rivals: [F64]) {
   report = @report()
-  found = @rank(report.holes.map(each => Int(each.judgment.position_error)))
+  errors = report.holes.map(each => Int(each.judgment.position_error))
+  for i, error in @errors_at(report.alignment.pattern_rotation_degrees) {
+    expect error - 1e-5 <= F64(errors[i]) < error + 1.0
+  }
+
+  found = @rank(errors)
   for degrees in rivals { expect found >= @rank_at(degrees) }
 
   // In a tie, the pattern stays on its datums.
@@ -192,8 +271,20 @@ test "no permitted rotation comes earlier in the order of preference, whatever t
   made.expect_best_rank(sweep(limit, if limit == 180.0 { 4000 } else { 100 }))
 }
 
+// No casing's best rotation is beyond 0.08 degrees, and each step moves a hole by half a
+// micrometer.
+test "nor does one on a casing of real size" {
+  made = casing(u32(each(0..100)))
+  made.expect_best_rank(sweep(min(made.drawing.max_rotation_degrees, 0.08), 1100))
+}
+
+test "nor does one on a part that's nothing like its drawing" {
+  made = jumble(u32(each(0..600)))
+  made.expect_best_rank(sweep(made.drawing.max_rotation_degrees, 1000))
+}
+
 test "a part is accepted after its rework, at either end of the suggested ranges" (seed: u32) {
-  var made = sample(seed), rng = random.new(seed)
+  var made = each(sample(seed), casing(seed), jumble(seed)), rng = random.new(seed)
   report = made.report()
   if report.verdict != :rework { return }
 
@@ -208,7 +299,7 @@ test "a part is accepted after its rework, at either end of the suggested ranges
 }
 
 test "the order of the measurements doesn't matter" (seed: u32) {
-  var made = sample(seed), rng = random.new(seed)
+  var made = each(sample(seed), casing(seed), jumble(seed)), rng = random.new(seed)
   report = made.report()
   rng.shuffle(edit made.measurements.holes)
   expect made.report() == report
@@ -217,4 +308,20 @@ test "the order of the measurements doesn't matter" (seed: u32) {
 test "the samples reach every verdict often" {
   verdicts = List.filled_by(400, seed => sample(u32(seed)).report().verdict)
   for verdict in Verdict.all { expect verdicts.count(given => given == verdict) >= 60 }
+}
+
+test "the casings reach every verdict often" {
+  verdicts = List.filled_by(100, seed => casing(u32(seed)).report().verdict)
+  for verdict in Verdict.all { expect verdicts.count(given => given == verdict) >= 15 }
+}
+
+test "the jumbles often have no hole in position, some of them, and all of them" {
+  reports = List.filled_by(600, seed => jumble(u32(seed)).report())
+  counts = reports.map(report => {
+    (report.holes.count(each => each.judgment.position_margin >= 0), report.holes.size)
+  })
+
+  expect counts.count(((placed, _)) => placed == 0) >= 100
+  expect counts.count(((placed, size)) => 0 < placed < size) >= 100
+  expect counts.count(((placed, size)) => placed == size) >= 30
 }
