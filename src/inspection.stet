@@ -36,6 +36,10 @@ fn least_margin(holes: [HoleReport], margin: fn(Judgment) -> Int) -> Int {
   holes.map(each => margin(each.judgment)).min() else panic("a drawing has at least one hole")
 }
 
+spec fn is_least(least: Int, margins: [Int]) -> Bool {
+  margins.has(least) and every margin in margins { least <= margin }
+}
+
 // Fails with a part.Mismatch, and gives no verdict, unless the measurements cover exactly the
 // drawing's holes, and its clocking feature if it has one.
 pub fn inspect(drawing: Drawing, measurements: Measurements) -> Report {
@@ -67,6 +71,17 @@ pub fn inspect(drawing: Drawing, measurements: Measurements) -> Report {
   claim if succeeds {
     (result.verdict == :engineering_review)
       == any each in result.holes { each.judgment.finding is :oversized | :out_of_position }
+  }
+
+  // Each least margin is one that some hole has, and no hole has less.
+  claim if succeeds {
+    spec above_min = result.holes.map(each => each.judgment.margin_above_min)
+    spec below_max = result.holes.map(each => each.judgment.margin_below_max)
+    is_least(result.size_margin, above_min + below_max)
+  }
+
+  claim if succeeds {
+    is_least(result.position_margin, result.holes.map(each => each.judgment.position_margin))
   }
 
   // The margins never disagree with the verdict.

@@ -62,6 +62,16 @@ test "a part is reworked when enlarging saves every hole that fails" {
   expect (report.size_margin, report.position_margin) == (-10, -40)
 }
 
+test "the least margins come from the worst holes, however far past their limits those are" {
+  report = inspect_ring(0.0, [
+    Made { diameter: 7000 },
+    Made { outward: 900 },
+    Made { diameter: 9500 },
+    good,
+  ])
+  expect (report.size_margin, report.position_margin) == (-1400, -1580)
+}
+
 test "one hole that can't be saved sends the part to review" {
   lost = each(Made { diameter: 8101 }, Made { ahead: 151 })
   expect inspect_ring(0.0, [good, Made { diameter: 7990 }, good, lost]).verdict
