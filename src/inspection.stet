@@ -43,6 +43,11 @@ spec fn is_least(least: Int, margins: [Int]) -> Bool {
 // Fails with a part.Mismatch, and gives no verdict, unless the measurements cover exactly the
 // drawing's holes, and its clocking feature if it has one.
 pub fn inspect(drawing: Drawing, measurements: Measurements) -> Report {
+  // No part that was fully measured is refused, and no other gets a verdict.
+  claim succeeds
+    == (part.holes_match(drawing.holes, measurements.holes)
+      and (drawing.datums.clocking is none or measurements.datums.clocking is not none))
+
   // Every hole on the drawing is judged by its own callout and measurement, under one alignment.
   claim if succeeds {
     result.holes.size == drawing.holes.size and every i, drawn in drawing.holes {

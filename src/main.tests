@@ -113,6 +113,20 @@ test "measurements that are inexact, mismatched or missing get no verdict" with 
   })
 }
 
+test "a mismatch says what's wrong, and with which hole" with scenarios {
+  one_more = `{ "id": "H9", "x": 0, "y": 0 }, `
+  clocking = `, "clocking": { "x": 642583, "y": 978290 }`
+  with_tool(() => {
+    expect run_on(drawing.replace("H8", "H7"), good_part)
+      == refusal("hole H7 is on the drawing twice")
+    expect run_on(drawing, good_part.replace("H8", "H7")) == refusal("hole H7 was measured twice")
+    expect run_on(drawing.replace("[", "[" + one_more), good_part)
+      == refusal("hole H9 wasn't measured")
+    expect run_on(drawing, good_part.replace(clocking, ""))
+      == refusal("the clocking feature wasn't measured")
+  })
+}
+
 test "a damaged file gets a verdict or a refusal, and never a crash" (position: u16, new_byte: u8?)
     with scenarios {
   var damaged = copy good_part.bytes
