@@ -2,7 +2,7 @@
 import json { Json }
 import ./alignment { Alignment }
 import ./best_fit
-import ./hole { Judgment }
+import ./hole { Callout, Judgment }
 import ./part { Drawing, HoleId, Measurements }
 
 pub type Verdict = accept | rework | engineering_review
@@ -38,6 +38,17 @@ fn least_margin(holes: [HoleReport], margin: fn(Judgment) -> Int) -> Int {
 
 spec fn is_least(least: Int, margins: [Int]) -> Bool {
   margins.has(least) and every margin in margins { least <= margin }
+}
+
+// The hole is good once it's cut to any size that's offered, or as it stands if none is.
+spec fn is_good_after_rework(callout: Callout, judgment: Judgment) -> Bool {
+  if judgment.finding is :enlarge(rework) {
+    every size in rework.min_diameter..=rework.max_diameter {
+      size > judgment.diameter and hole.conforms(callout, size, judgment.position_error)
+    }
+  } else {
+    hole.conforms(callout, judgment.diameter, judgment.position_error)
+  }
 }
 
 // Fails with a part.Mismatch, and gives no verdict, unless the measurements cover exactly the
@@ -105,6 +116,24 @@ pub fn inspect(drawing: Drawing, measurements: Measurements) -> Report {
             result.alignment.position_error(drawn.position(), measured.position()),
           )
       }
+    }
+  }
+
+  // A part with an oversized hole is never accepted or cut.
+  claim if succeeds and result.verdict != :engineering_review {
+    every drawn in drawing.holes {
+      every measured in measurements.holes {
+        if measured.id == drawn.id {
+          measured.diameter <= (drawn.callout else drawing.callout).max_diameter
+        }
+      }
+    }
+  }
+
+  // Rework is never wasted on a part that would still have a bad hole afterward.
+  claim if succeeds and result.verdict == :rework {
+    every i, drawn in drawing.holes {
+      is_good_after_rework(drawn.callout else drawing.callout, result.holes[i].judgment)
     }
   }
 
