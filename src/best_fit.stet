@@ -5,6 +5,9 @@
 //
 // Each hole is in position over one arc of rotations, so the search compares arcs. It takes no
 // steps that could miss a narrow one.
+
+part proofs/best_fit
+
 import ./alignment { Alignment }
 import ./arcs { Overlap, WeightedArc }
 import ./part { Pair, Point, RotationLimit }
@@ -19,8 +22,16 @@ data Goal { true_position: Point, measured_position: Point, allowed_error: Int, 
 // An oversized hole has the same goals as one of the largest size. The part goes to review anyway,
 // but the engineer still needs to know whether that hole is in position.
 fn goals_for(pairs: [Pair]) -> List<Goal> {
+  claim every errors: Errors {
+    weight_met(result, errors) == score(pairs, pairs.size, errors)
+  }
+
   var goals = List<Goal>()
-  for Pair { callout, true_position, measured_position, diameter, .. } in pairs {
+  for at, Pair { callout, true_position, measured_position, diameter, .. } in pairs {
+    invariant every errors: Errors {
+      weight_met(goals, errors) == score(pairs[..at], pairs.size, errors)
+    }
+
     // Saving one hole outweighs leaving all of the others uncut.
     can_be_saved = Goal {
       true_position,
