@@ -10,6 +10,10 @@ test "the angle is zero if that's as good as any, and otherwise the middle of th
     == Overlap { angle: 4.0, weight: 2 }
 }
 
+test "zero wins a tie even at the very end of an arc" {
+  expect heaviest_overlap([arc(each(-5.0, 5.0), 5.0)], 180.0) == Overlap { angle: 0.0, weight: 1 }
+}
+
 test "of two equal overlaps, the nearer wins" {
   expect heaviest_overlap([arc(-50.0, 1.0), arc(20.0, 1.0), arc(60.0, 1.0)], 180.0).angle == 20.0
 }
@@ -38,4 +42,5 @@ test "it matches trying every angle" (steps: List<(Middle, Reach, u8)>, limit: R
   overlap = heaviest_overlap(arcs, F64(15 * limit))
   expect overlap.weight == heaviest
   expect weight_at(overlap.angle, arcs) == heaviest
+  if weight_at(0.0, arcs) == heaviest { expect overlap.angle == 0.0 }
 }
