@@ -53,6 +53,23 @@ test "each verdict has its own exit code" with scenarios {
   })
 }
 
+test "a report for review shows what could be enlarged, but says not to cut" with scenarios {
+  with_tool(() => {
+    lines = run_on(drawing, lost_part).stdout.lines().map(line => "{line}")
+    expect lines[0] == "ENGINEERING REVIEW: enlarging can't save this part, so cut nothing yet"
+    expect lines.any(line => line.starts_with("H3 ") and line.ends_with("enlarge to 8000..8100"))
+  })
+}
+
+test "a wrong command line never looks like a verdict" with scenarios {
+  with_tool(() => {
+    write_file("drawing", drawing)
+    write_file("part", good_part)
+    outcome = run_command(each("", "drawing", "drawing part part", "--jsno drawing part"))
+    expect (outcome.exit_code, outcome.stdout) == (2, "")
+  })
+}
+
 test "--json prints the library's whole report" with scenarios {
   report =
     inspection.inspect(json.decode<Drawing>(drawing), json.decode<Measurements>(reworkable_part))
@@ -82,6 +99,10 @@ test "a drawing that makes no sense gets no verdict" with scenarios {
       "null",
       "without a clocking feature, max_rotation_degrees has to be 180",
     ),
+    ("0.02", "180.5", `"max_rotation_degrees": must be 0.0 to 180.0`),
+    (": 200,", ": -1,", `"callout.position_tolerance": must be 0 to 10000000`),
+    (": 200,", ": 10000001,", `"callout.position_tolerance": must be 0 to 10000000`),
+    (`"H1"`, `""`, `"holes[0].id": can't be empty`),
     ("412000", "10000001", `"holes[0].x": must be -10000000 to 10000000`),
     (
       `"H1"`,
@@ -110,6 +131,20 @@ test "measurements that are inexact, mismatched or missing get no verdict" with 
     expect run_on(drawing, good_part.replace("H8", "H9"))
       == refusal("hole H9 was measured, but isn't on the drawing")
     expect run_command("drawing absent") == refusal("absent: no such file or folder")
+  })
+}
+
+test "a diameter that's ambiguous or impossible gets no verdict" with scenarios {
+  (mistake, message) = each(
+    (`8101, "diameter": 8031`, "appears twice"),
+    ("8031.0", "must be a whole number, without a point"),
+    ("0", "must be 1 to 10000000"),
+    ("10000001", "must be 1 to 10000000"),
+  )
+
+  with_tool(() => {
+    expect run_on(drawing, good_part.replace("8031", mistake))
+      == refusal(`part: "holes[0].diameter": ` + message)
   })
 }
 
