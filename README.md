@@ -76,19 +76,35 @@ pub fn print_rework(drawing: Str, measurements: Str) {
 
 ## What's proved, and what's tested
 
-These are proved of every report that the library returns, taking each position error as computed:
+A part gets a report exactly when each hole is drawn once and measured once, and any clocking
+feature on the drawing was measured. That's proved, and so are these, of every report, taking the
+datum alignment and each position error as computed:
 - Every hole on the drawing is judged by its own limits and measurement, under one shared alignment.
   That turns the pattern no further from its datum alignment than the drawing permits.
 - A hole passes exactly when its size is within limits and its position error is within its
-  tolerance plus any bonus. An oversized hole never passes, and is never offered for rework.
+  tolerance plus any bonus. An oversized hole never passes, and always sends the part to review.
 - Rework only enlarges, stays within the size limits, and offers exactly the diameters that pass
-  under that alignment. A hole is given up only if no larger diameter would.
+  under that alignment. A hole is given up only if no larger diameter would. A part is only sent to
+  rework if that leaves every hole good.
+- Each hole's bonus and margins are exact, and the part's two margins are the least of its holes'.
 - A part is accepted exactly when every hole passes, which is when neither least margin is negative.
   It goes to review exactly when a hole is given up.
 
+The choice of rotation is proved only in part. The search gives each rotation a score, and for any
+number of holes, it's proved that a higher score means fewer holes that enlarging can't bring into
+position, or as many and fewer to enlarge. So the highest score passes or saves a part if any other
+would. That the search finds the highest is only tested.
+
 These are only tested:
-- The geometry, which uses floating point: aligning to the datums, and computing position errors.
-  It's compared with exact arithmetic, at many angles.
-- That the rotation is the best one, so that no part is reworked or held needlessly. It's compared
-  with a model that tries many rotations, and reworked parts are inspected again.
-- Which inputs are refused, reading the files, and printing the report.
+- The geometry, which uses floating point: aligning to the datums, computing position errors, and
+  finding the turns at which a hole fits. Errors are compared with exact arithmetic, at many angles.
+- That the rotation is the best one, so that no part is reworked or held needlessly, and the widest
+  margin is left. A model tries many rotations, and checks the order of preference in NOTES.md for
+  every verdict. It's run on small rings, on casings of 24 to 200 holes, and on parts that are
+  nothing like their drawings, up to 10 m. Reworked parts are inspected again.
+- That an inspection never crashes or hangs. The proofs cover those that finish.
+- Reading the files, the wording of a refusal, printing the report, and the exit codes.
+
+These are checked at run time, as a drawing or its measurements are read or built: that each number
+is in range, no id is empty, the size limits are in order, the drawing has a hole, a clocking
+feature isn't at the center, and a drawing without one leaves the pattern free to turn.
