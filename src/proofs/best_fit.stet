@@ -75,26 +75,4 @@ pub proof fn heavier_does_no_harm(pairs: [Pair], chosen: Errors, other: Errors) 
   }
 
   heavier_is_preferred(pairs, other, chosen)
-  prove every pair in pairs {
-    can_be_made_good(pair, other)
-      == (pair.diameter <= pair.callout.max_diameter and not is_lost(pair, other))
-  }
-
-  prove every pair in pairs {
-    can_be_made_good(pair, chosen)
-      == (pair.diameter <= pair.callout.max_diameter and not is_lost(pair, chosen))
-  }
-
-  prove if pairs.all(pair => can_be_made_good(pair, other)) { lost_count(pairs, other) == 0 }
-  prove if pairs.all(pair => is_good(pair, other)) {
-    lost_count(pairs, other) == 0 and cut_count(pairs, other) == 0
-  }
-
-  prove if lost_count(pairs, chosen) == 0 {
-    every pair in pairs { not is_lost(pair, chosen) }
-  }
-
-  prove if lost_count(pairs, chosen) == 0 and cut_count(pairs, chosen) == 0 {
-    every pair in pairs { is_uncut(pair, chosen) }
-  }
 }
