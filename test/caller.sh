@@ -1,0 +1,38 @@
+#!/bin/sh
+# Adds the library to a new project, as a user would, and calls it from there.
+set -eu
+
+library=$(cd "$(dirname "$0")/.." && pwd)
+scratch=$(mktemp -d)
+trap 'rm -rf "$scratch"' EXIT
+
+stet new "$scratch/caller" tool empty
+cd "$scratch/caller"
+stet add "$library" shop/acceptance
+cp "$library/examples/drawing.json" "$library/examples/rework.json" src
+
+cat > src/main.stet <<'END'
+import json
+import shop/acceptance { Drawing, Measurements }
+
+const drawing_json: Str = embed "drawing.json"
+const rework_json: Str = embed "rework.json"
+
+fn main() {
+  drawing = json.decode_strict<Drawing>(drawing_json)
+  measurements = json.decode_strict<Measurements>(rework_json)
+  report = acceptance.inspect(drawing, measurements)
+  Console.print("{report.verdict.name}, with a position margin of {report.position_margin}")
+
+  _ = acceptance.inspect(drawing, Measurements { ..measurements, holes: [] }) catch e {
+    Console.print("{e}")
+  }
+}
+END
+
+stet build --dev -o tmp/caller
+tmp/caller > printed
+diff - printed <<'END'
+rework, with a position margin of -36
+hole H1 wasn't measured
+END
