@@ -1,12 +1,12 @@
 // acceptance [--json] DRAWING MEASUREMENTS
 //
 // Reads the two JSON files, prints the library's report, and gives the verdict as the exit code.
+// It imports the library by name, as other callers do, so it builds only if they can import it too.
+import acceptance { Drawing, Measurements, Report, Verdict }
 import cli
 import io
 import json { Json }
 import system
-import ./inspection { Report, Verdict }
-import ./part { Drawing, Measurements }
 import ./summary
 
 // Judges a ring of measured holes against its drawing. Exits with 0 to accept the part, 3 for
@@ -40,7 +40,7 @@ fn read_json<T: Json + Owned>(file: cli.File) -> T {
 fn inspect_files(options: Options) -> Report {
   drawing = read_json<Drawing>(options.drawing)
   measurements = read_json<Measurements>(options.measurements)
-  inspection.inspect(drawing, measurements) catch e { fail BadInput { message: "{e}" } }
+  acceptance.inspect(drawing, measurements) catch e { fail BadInput { message: "{e}" } }
 }
 
 fn main() -> u8 {

@@ -72,7 +72,7 @@ test "a wrong command line never looks like a verdict" with scenarios {
 
 test "--json prints the library's whole report" with scenarios {
   report =
-    inspection.inspect(json.decode<Drawing>(drawing), json.decode<Measurements>(reworkable_part))
+    acceptance.inspect(json.decode<Drawing>(drawing), json.decode<Measurements>(reworkable_part))
 
   with_tool(() => {
     write_file("drawing", drawing)

@@ -1,7 +1,6 @@
 // Writes a report as text, for a person to read.
+import acceptance { Finding, HoleReport, Report, Verdict }
 import unicode
-import ./hole { Finding }
-import ./inspection { HoleReport, Report, Verdict }
 
 table headline(verdict: Verdict) -> Str {
   :accept             => "ACCEPT"
