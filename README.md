@@ -51,16 +51,17 @@ in the measuring machine's own coordinates, seen from the same side as the drawi
 
 ## The library
 
-Call `inspect` in src/inspection.stet. It uses no files. Its inputs are in src/part.stet, and can be
-built directly or read from JSON. From a module in src/:
+Add it to a Stet project with `stet add DIR shop/acceptance`, where DIR is this folder and `shop` is
+any scope that you like. Then call `inspect`, which uses no files. acceptance.stet lists its types.
+Its inputs can be read from JSON or built directly. A bad value is a failure when it's read, and a
+panic when it's built.
 
 ```stet
 import json
-import ./inspection
-import ./part { Drawing, Measurements }
+import shop/acceptance { Drawing, Measurements }
 
 pub fn print_rework(drawing: Str, measurements: Str) {
-  report = inspection.inspect(
+  report = acceptance.inspect(
     json.decode_strict<Drawing>(drawing),
     json.decode_strict<Measurements>(measurements),
   )
@@ -104,6 +105,7 @@ These are only tested:
   nothing like their drawings, up to 10 m. Reworked parts are inspected again.
 - That an inspection never crashes or hangs. The proofs cover those that finish.
 - Reading the files, the wording of a refusal, printing the report, and the exit codes.
+- That another project can add the library and call it.
 
 These are checked at run time, as a drawing or its measurements are read or built: that each number
 is in range, no id is empty, the size limits are in order, the drawing has a hole, a clocking

@@ -69,7 +69,7 @@ pub fn Alignment.position_error(
 
 // The further turns, in degrees, after which a hole's position error is at most `allowed_error`.
 // There are none if it's too near the center or too far from it.
-pub fn Alignment.turns_that_fit(
+internal fn Alignment.turns_that_fit(
   self,
   true_position: Point,
   measured_position: Point,

@@ -2,7 +2,7 @@
 import math { tau }
 import random
 import ./hole { Callout }
-import ./inspection { Report, Verdict, inspect }
+import ../acceptance { Report, Verdict, inspect }
 import ./part { Datums, Drawing, DrawnHole, MeasuredHole, Measurements }
 
 data Hole { callout: Callout, wanted: Point, actual: Point, diameter: Int }

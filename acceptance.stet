@@ -1,9 +1,34 @@
 // The library's entry point: `inspect` judges a measured part against its drawing.
+
+pub module
+
 import json { Json }
-import ./alignment { Alignment }
-import ./best_fit
-import ./hole { Callout, Judgment }
-import ./part { Drawing, HoleId, Measurements }
+import ./src/alignment
+import ./src/best_fit
+import ./src/hole
+import ./src/part
+
+// What a caller passes in. Lengths are in whole micrometers.
+pub type Drawing = part.Drawing
+pub type DrawnHole = part.DrawnHole
+pub type Callout = hole.Callout
+pub type Measurements = part.Measurements
+pub type MeasuredHole = part.MeasuredHole
+pub type Datums = part.Datums
+pub type Point = part.Point
+pub type HoleId = part.HoleId
+pub type Coordinate = part.Coordinate
+pub type Diameter = hole.Diameter
+pub type Tolerance = hole.Tolerance
+pub type RotationLimit = part.RotationLimit
+
+// What a caller gets back, as part of a report or in place of one.
+pub type Alignment = alignment.Alignment
+pub type Judgment = hole.Judgment
+pub type Finding = hole.Finding
+pub type Rework = hole.Rework
+pub type PositionError = hole.PositionError
+pub type Mismatch = part.Mismatch
 
 pub type Verdict = accept | rework | engineering_review
 
@@ -51,9 +76,9 @@ spec fn is_good_after_rework(callout: Callout, judgment: Judgment) -> Bool {
   }
 }
 
-// Fails with a part.Mismatch, and gives no verdict, unless the measurements cover exactly the
+// Fails with a Mismatch, and gives no verdict, unless the measurements cover exactly the
 // drawing's holes, and its clocking feature if it has one.
-pub fn inspect(drawing: Drawing, measurements: Measurements) -> Report {
+pub fn inspect(drawing: Drawing, measurements: Measurements) -> Report fails Mismatch {
   // No part that was fully measured is refused, and no other gets a verdict.
   claim succeeds
     == (part.holes_match(drawing.holes, measurements.holes)

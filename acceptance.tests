@@ -1,6 +1,4 @@
 import math { tau }
-import ./hole { Callout, Finding, Rework }
-import ./part { Datums, DrawnHole, MeasuredHole, Point, RotationLimit }
 
 const bolt_hole = Callout {
   min_diameter: 8000,
