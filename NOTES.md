@@ -1,16 +1,30 @@
 # Notes
 
 ## Open questions about the spec
+- **How narrow may a rework range be?** The spec says "safely enlarged", but gives no boring
+  accuracy, so a range may be a single size. Cutting the fewest holes makes that likelier. Take four
+  holes of 8020, drawn as 8000..8100 with a tolerance of 200 and a bonus, and free to turn. If one
+  is 259 along the ring from its place, it's to be bored to exactly 8100, and a micrometer more
+  loses the part. Cutting all four would leave about 40 to work in. The alternative is a least width
+  of range on the drawing.
+- **Which rotation should a report for review show?** It's the one that loses the fewest holes,
+  which can make the others look far worse. If that ring is 160 off center, every hole has an error
+  of 320 on the datums, 20 too much to save. The report turns it to pass one hole, and shows errors
+  of up to 640. The alternative is the rotation where the worst hole misses by least.
 - **May rework move a hole's center?** Boring off center also only removes metal, and would save
   some more parts. The spec speaks only of enlarging, so rework keeps the measured center, and
-  those parts go to engineering review.
+  those parts go to engineering review, even a pilot hole with a millimeter of metal left to cut.
 - **Which are the reference features?** Taken to be a center, such as the pilot bore, and a clocking
   feature, such as a dowel hole, seen in the plane of the flange. Their own sizes and positions
-  aren't judged, and their sizes earn the pattern no sideways shift.
+  aren't judged, and their sizes earn the pattern no sideways shift. So a part is accepted with its
+  dowel hole 100 mm too far out, or with the center probed a second time in its place, if the
+  direction happens to fit. The alternative is a tolerance on the distance between the two.
 - **Who scraps a part?** The spec's three answers don't include scrap. A part that enlarging can't
   save goes to engineering review, and a person decides.
 - **Is there a guard band for measurement uncertainty?** None is given, so a value exactly on its
   limit passes.
+- **Is there a limit to how much rework may remove?** None is given, so a diameter that's entered as
+  8, in millimeters by mistake, gets "enlarge to 8000..8100". The alternative is engineering review.
 
 ## Rules that must always hold
 1. A part is accepted only if every hole on its drawing was measured, and is within its size limits
