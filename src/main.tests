@@ -14,6 +14,35 @@ fn run_on(drawing_json: [u8], measurements_json: [u8]) -> CommandResult {
   run_command("drawing part")
 }
 
+// Four holes on the axes, as a drawing and as a part that's measured just as it's drawn.
+const ring_drawing = """
+  \{
+    "datums": \{ "center": \{ "x": 0, "y": 0 }, "clocking": \{ "x": 0, "y": 380000 } },
+    "max_rotation_degrees": 1,
+    "callout": \{
+      "min_diameter": 8000, "max_diameter": 8100, "position_tolerance": 200, "earns_bonus": true
+    },
+    "holes": [
+      \{ "id": "H1", "x": 400000, "y": 0 },
+      \{ "id": "H2", "x": 0, "y": 400000 },
+      \{ "id": "H3", "x": -400000, "y": 0 },
+      \{ "id": "H4", "x": 0, "y": -400000 }
+    ]
+  }
+  """
+
+const ring_part = """
+  \{
+    "datums": \{ "center": \{ "x": 0, "y": 0 }, "clocking": \{ "x": 0, "y": 380000 } },
+    "holes": [
+      \{ "id": "H1", "x": 400000, "y": 0, "diameter": 8020 },
+      \{ "id": "H2", "x": 0, "y": 400000, "diameter": 8020 },
+      \{ "id": "H3", "x": -400000, "y": 0, "diameter": 8020 },
+      \{ "id": "H4", "x": 0, "y": -400000, "diameter": 8020 }
+    ]
+  }
+  """
+
 fn refusal(message: Str) -> CommandResult {
   CommandResult { exit_code: 2, stderr: "acceptance: {message}\n" }
 }
@@ -159,6 +188,24 @@ test "a mismatch says what's wrong, and with which hole" with scenarios {
       == refusal("hole H9 wasn't measured")
     expect run_on(drawing, good_part.replace(clocking, ""))
       == refusal("the clocking feature wasn't measured")
+  })
+}
+
+test "a clocking feature that's over a millimeter too far out or in gets no verdict"
+    with scenarios {
+  distance = each("480000", "1", "381001", "378999")
+  with_tool(() => {
+    expect run_on(ring_drawing, ring_part.replace("380000", distance)) == refusal(
+      "the clocking feature was measured {distance} micrometers from the center, "
+        + "but is drawn at 380000, with a tolerance of 1000"
+    )
+  })
+}
+
+test "a clocking feature that's exactly a millimeter off is allowed" with scenarios {
+  with_tool(() => {
+    expect run_on(ring_drawing, ring_part.replace("380000", each("381000", "379000"))).exit_code
+      == 0
   })
 }
 
