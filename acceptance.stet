@@ -79,10 +79,10 @@ spec fn is_good_after_rework(callout: Callout, judgment: Judgment) -> Bool {
 // Fails with a Mismatch, and gives no verdict, unless the measurements cover exactly the
 // drawing's holes, and its clocking feature if it has one.
 pub fn inspect(drawing: Drawing, measurements: Measurements) -> Report fails Mismatch {
-  // No part that was fully measured is refused, and no other gets a verdict.
+  // No part that matches its drawing is refused, and no other gets a verdict.
   claim succeeds
     == (part.holes_match(drawing.holes, measurements.holes)
-      and (drawing.datums.clocking is none or measurements.datums.clocking is not none))
+      and part.clocking_matches(drawing, measurements.datums))
 
   // Every hole on the drawing is judged by its own callout and measurement, under one alignment.
   claim if succeeds {

@@ -1,4 +1,5 @@
 import math { tau }
+import random
 
 const bolt_hole = Callout {
   min_diameter: 8000,
@@ -232,4 +233,47 @@ test "any part that matches its drawing's ids is judged, however wild its number
   drawing = Drawing { datums: drawn_datums, max_rotation_degrees, callout: bolt_hole, holes: drawn }
   report = inspect(drawing, Measurements { datums: measured_datums, holes: measured })
   expect report.holes.size == holes.size
+}
+
+fn is_judged(drawn: Datums, measured: Datums, clocking_distance_tolerance: Tolerance) -> Bool {
+  drawing = Drawing {
+    datums: drawn,
+    max_rotation_degrees: 180.0,
+    clocking_distance_tolerance,
+    callout: bolt_hole,
+    holes: [DrawnHole { id: "1", x: 0, y: 0 }],
+  }
+
+  holes: List<MeasuredHole> = [MeasuredHole { id: "1", x: 0, y: 0, diameter: 8020 }]
+  _ = inspect(drawing, Measurements { datums: measured, holes }) catch _ { return false }
+  true
+}
+
+fn clocking_distance(datums: Datums) -> F64 {
+  clocking = datums.clocking else panic("these datums have a clocking feature")
+  F64(clocking.x - datums.center.x).hypot(F64(clocking.y - datums.center.y))
+}
+
+fn any_datums(edit rng: random.Rng, scale: Int) -> Datums {
+  center = Point { x: rng.between(-scale, scale), y: rng.between(-scale, scale) }
+  clocking = Point { x: rng.between(-scale, scale), y: rng.between(-scale, scale) }
+  if clocking == center { any_datums(edit rng, scale) } else { Datums { center, clocking } }
+}
+
+test "a part is judged just when its tolerance covers how far off its clocking feature is" (
+  seed: u32,
+) {
+  var rng = random.new(seed)
+  scale = 10.pow(each(1..=7))
+  (drawn, measured) = (any_datums(edit rng, scale), any_datums(edit rng, scale))
+  off = (clocking_distance(measured) - clocking_distance(drawn)).abs()
+
+  // The nudge is more than the rounding in `off`.
+  if Tolerance.of(whole((off + 1e-7).ceil())) is some(enough) {
+    expect is_judged(drawn, measured, enough)
+  }
+
+  if Tolerance.of(whole((off - 1e-7).floor())) is some(too_little) {
+    expect not is_judged(drawn, measured, too_little)
+  }
 }

@@ -1,6 +1,6 @@
 // A part as it was drawn and as it was measured. Lengths are in whole micrometers.
 import json { Json }
-import ./hole { Callout, Diameter }
+import ./hole { Callout, Diameter, Tolerance }
 
 pub type Coordinate = Int where -hole.max_length <= it <= hole.max_length
 pub data Point { x: Coordinate, y: Coordinate }
@@ -25,6 +25,9 @@ pub data Drawing {
   max_rotation_degrees: RotationLimit,
   callout: Callout,
   holes: List<DrawnHole>,
+
+  // How far the clocking feature's distance from the center may be from the drawn one, either way.
+  clocking_distance_tolerance: Tolerance = 1000,
 }
   where not holes.is_empty(), "the drawing has no holes",
     datums.clocking is not none or max_rotation_degrees == 180.0,
@@ -154,4 +157,22 @@ pub fn pair_holes(drawing: Drawing, measurements: Measurements) -> List<Pair> {
   }
 
   pairs
+}
+
+// Says that √square ≤ √other + tolerance. Both sides are squared twice, so nothing is rounded.
+spec fn root_is_at_most(square: Int, other: Int, tolerance: Int) -> Bool {
+  excess = square - other - tolerance * tolerance
+  excess <= 0 or excess * excess <= 4 * tolerance * tolerance * other
+}
+
+spec fn squared_length(x: Int, y: Int) -> Int { x * x + y * y }
+
+// If the drawing has a clocking feature, it was measured, neither too far out nor too far in.
+pub spec fn clocking_matches(drawing: Drawing, measured: Datums) -> Bool {
+  wanted = drawing.datums.clocking else return true
+  actual = measured.clocking else return false
+  drawn = squared_length(wanted.x - drawing.datums.center.x, wanted.y - drawing.datums.center.y)
+  found = squared_length(actual.x - measured.center.x, actual.y - measured.center.y)
+  root_is_at_most(found, drawn, drawing.clocking_distance_tolerance)
+    and root_is_at_most(drawn, found, drawing.clocking_distance_tolerance)
 }
