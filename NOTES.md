@@ -14,11 +14,6 @@
 - **May rework move a hole's center?** Boring off center also only removes metal, and would save
   some more parts. The spec speaks only of enlarging, so rework keeps the measured center, and
   those parts go to engineering review, even a pilot hole with a millimeter of metal left to cut.
-- **Which are the reference features?** Taken to be a center, such as the pilot bore, and a clocking
-  feature, such as a dowel hole, seen in the plane of the flange. Their own sizes and positions
-  aren't judged, and their sizes earn the pattern no sideways shift. So a part is accepted with its
-  dowel hole 100 mm too far out, or with the center probed a second time in its place, if the
-  direction happens to fit. The alternative is a tolerance on the distance between the two.
 - **Who scraps a part?** The spec's three answers don't include scrap. A part that enlarging can't
   save goes to engineering review, and a person decides.
 - **Is there a guard band for measurement uncertainty?** None is given, so a value exactly on its
@@ -38,11 +33,17 @@
 5. Suggested rework only removes metal, stays within the drawing's limits, and makes the hole pass.
 6. A part isn't reworked if some permitted rotation would pass it, and isn't sent to review if
    enlarging holes would save it.
+7. No part gets a verdict with its clocking feature further from its drawn distance than the
+   drawing's tolerance, in or out.
 
 ## Other rules
 - A drawing has one pattern. Patterns that may turn separately are inspected separately.
-- The pattern turns about the center datum, and never slides. The clocking feature gives only a
-  direction. If the drawing has none, a measured one is ignored.
+- The reference features are a center and a clocking feature, seen in the plane of the flange. Their
+  sizes earn the pattern no shift: it turns about the center, and never slides.
+- If the drawing has no clocking feature, a measured one is ignored.
+- The clocking feature's distance is compared exactly, and only the message rounds it. So one that's
+  1000.4 off is refused, though its message shows 1000. One that's measured exactly at the center is
+  refused as the file is read, for giving no direction, whatever the tolerance.
 - Among the permitted rotations, the one chosen leaves the fewest holes that enlarging can't bring
   into position, then the fewest to enlarge, then the widest position margin, in whole micrometers,
   on the tightest hole. For that margin, a hole to be enlarged counts at its largest size, and one

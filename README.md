@@ -43,6 +43,7 @@ Both files are JSON, and examples/ has samples. Every length is a whole number o
 | `datums.center` | The `x` and `y` of the feature that locates the part, such as its pilot bore |
 | `datums.clocking` | The feature that orients it, such as a dowel hole. Leave it out if there's none |
 | `max_rotation_degrees` | How far the pattern may turn either way. 0 fixes it, and 180 frees it, as it must be if there's no clocking feature |
+| `clocking_distance_tolerance` | How far the measured distance from center to clocking feature may be from the drawn one, either way. Beyond that, the part gets no verdict. It's 1000 if left out, and ignored if there's no clocking feature |
 | `callout` | `min_diameter`, `max_diameter`, `position_tolerance` (a diameter) and `earns_bonus`, which is true for a tolerance at maximum material condition |
 | `holes` | Each hole's `id`, `x` and `y`, and its own `callout` if it differs from the pattern's |
 
@@ -78,8 +79,9 @@ pub fn print_rework(drawing: Str, measurements: Str) {
 ## What's proved, and what's tested
 
 A part gets a report exactly when each hole is drawn once and measured once, and any clocking
-feature on the drawing was measured. That's proved, and so are these, of every report, taking the
-datum alignment and each position error as computed:
+feature on the drawing was measured at its drawn distance from the center, within the tolerance.
+That's proved, and so are these, of every report, taking the datum alignment and each position error
+as computed:
 - Every hole on the drawing is judged by its own limits and measurement, under one shared alignment.
   That turns the pattern no further from its datum alignment than the drawing permits.
 - A hole passes exactly when its size is within limits and its position error is within its

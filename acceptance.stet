@@ -77,7 +77,7 @@ spec fn is_good_after_rework(callout: Callout, judgment: Judgment) -> Bool {
 }
 
 // Fails with a Mismatch, and gives no verdict, unless the measurements cover exactly the
-// drawing's holes, and its clocking feature if it has one.
+// drawing's holes, and its clocking feature if it has one, at the drawn distance within tolerance.
 pub fn inspect(drawing: Drawing, measurements: Measurements) -> Report fails Mismatch {
   // No part that matches its drawing is refused, and no other gets a verdict.
   claim succeeds
@@ -163,6 +163,7 @@ pub fn inspect(drawing: Drawing, measurements: Measurements) -> Report fails Mis
   }
 
   pairs = part.pair_holes(drawing, measurements)
+  part.check_clocking(drawing, measurements.datums)
   on_datums = alignment.to_datums(drawing.datums, measurements.datums)
   pattern_rotation_degrees = best_fit.rotation(on_datums, pairs, drawing.max_rotation_degrees)
   shared = Alignment { ..on_datums, pattern_rotation_degrees }

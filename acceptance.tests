@@ -169,6 +169,7 @@ test "a hole that's as far off as any can be is still turned toward its place" {
   drawing = Drawing {
     datums: Datums { center: Point { x: -far, y: -far }, clocking: Point { x: 0, y: -far } },
     max_rotation_degrees: 1.0,
+    clocking_distance_tolerance: far,
     callout: bolt_hole,
     holes: [DrawnHole { id: "1", x: far, y: far }],
   }
@@ -213,7 +214,7 @@ test "a perfect part with no tolerance at all is accepted at any angle" (
   expect (report.verdict, report.position_margin) == (:accept, 0)
 }
 
-test "any part that matches its drawing's ids is judged, however wild its numbers" (
+test "any part that matches its drawing is judged, however wild its numbers" (
   drawn_datums: Datums,
   measured_datums: Datums,
   limit: RotationLimit,
@@ -230,8 +231,20 @@ test "any part that matches its drawing's ids is judged, however wild its number
   }
 
   max_rotation_degrees = if drawn_datums.clocking is none { 180.0 } else { limit }
-  drawing = Drawing { datums: drawn_datums, max_rotation_degrees, callout: bolt_hole, holes: drawn }
-  report = inspect(drawing, Measurements { datums: measured_datums, holes: measured })
+  drawing = Drawing {
+    datums: drawn_datums,
+    max_rotation_degrees,
+    clocking_distance_tolerance: hole.max_length,
+    callout: bolt_hole,
+    holes: drawn,
+  }
+
+  report = inspect(drawing, Measurements { datums: measured_datums, holes: measured }) catch e {
+    expect e is :clocking_misplaced(_, _, _)
+    expect (clocking_distance(measured_datums) - clocking_distance(drawn_datums)).abs() >= 1e7
+    return
+  }
+
   expect report.holes.size == holes.size
 }
 

@@ -25,8 +25,8 @@ fn degrees_between(from: Vec2<F64>, to: Vec2<F64>) -> F64 {
   from.cross(to).atan2(from.dot(to)).to_degrees()
 }
 
-// Aligns the part by its reference features alone. The clocking feature only gives a direction, so
-// its distance from the center doesn't matter.
+// Aligns the part by its reference features alone. The clocking feature only gives a direction
+// here, and part.check_clocking judges its distance from the center.
 pub fn to_datums(drawn: Datums, measured: Datums) -> Alignment {
   var datum_rotation_degrees = 0.0
   if drawn.clocking is some(drawn_clocking) {

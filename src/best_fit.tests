@@ -8,7 +8,8 @@ import ./part { Datums, Drawing, DrawnHole, MeasuredHole, Measurements }
 data Hole { callout: Callout, wanted: Point, actual: Point, diameter: Int }
 data Sample { drawing: Drawing, measurements: Measurements }
 
-// Each hole has its own callout, so the pattern's is one that would show if it were used.
+// Each hole has its own callout, so the pattern's is one that would show if it were used. The
+// clocking feature has all the room that a drawing can give it.
 fn Sample.new(max_rotation_degrees: F64, drawn: Datums, measured: Datums, holes: [Hole]) -> Sample {
   callout = Callout { min_diameter: 1, max_diameter: 1, position_tolerance: 0, earns_bonus: false }
   var drawn_holes = List<DrawnHole>(), measured_holes = List<MeasuredHole>()
@@ -18,7 +19,13 @@ fn Sample.new(max_rotation_degrees: F64, drawn: Datums, measured: Datums, holes:
   }
 
   Sample {
-    drawing: Drawing { datums: drawn, max_rotation_degrees, callout, holes: drawn_holes },
+    drawing: Drawing {
+      datums: drawn,
+      max_rotation_degrees,
+      clocking_distance_tolerance: hole.max_length,
+      callout,
+      holes: drawn_holes,
+    },
     measurements: Measurements { datums: measured, holes: measured_holes },
   }
 }
@@ -137,7 +144,19 @@ fn jumble(seed: u32) -> Sample {
     })
   }
 
-  Sample(limit, any_datums(edit rng, spread), any_datums(edit rng, spread), holes)
+  drawn = any_datums(edit rng, spread)
+  loop {
+    // No drawing lets the clocking feature be over 10 m from its drawn distance.
+    measured = any_datums(edit rng, spread)
+    if (clocking_distance(measured) - clocking_distance(drawn)).abs() < 1e7 {
+      return Sample(limit, drawn, measured, holes)
+    }
+  }
+}
+
+fn clocking_distance(datums: Datums) -> F64 {
+  clocking = datums.clocking else panic("every sample has a clocking feature")
+  seen_from(datums, clocking.x, clocking.y).0
 }
 
 // A point's distance from the center, and its angle from the clocking feature.

@@ -128,6 +128,16 @@ test "a drawing that makes no sense gets no verdict" with scenarios {
       "null",
       "without a clocking feature, max_rotation_degrees has to be 180",
     ),
+    (
+      "0.02",
+      `0.02, "clocking_distance_tolerance": -1`,
+      `"clocking_distance_tolerance": must be 0 to 10000000`,
+    ),
+    (
+      "0.02",
+      `0.02, "clocking_distance_tolerance": 10000001`,
+      `"clocking_distance_tolerance": must be 0 to 10000000`,
+    ),
     ("0.02", "180.5", `"max_rotation_degrees": must be 0.0 to 180.0`),
     (": 200,", ": -1,", `"callout.position_tolerance": must be 0 to 10000000`),
     (": 200,", ": 10000001,", `"callout.position_tolerance": must be 0 to 10000000`),
@@ -206,6 +216,25 @@ test "a clocking feature that's exactly a millimeter off is allowed" with scenar
   with_tool(() => {
     expect run_on(ring_drawing, ring_part.replace("380000", each("381000", "379000"))).exit_code
       == 0
+  })
+}
+
+test "with no tolerance, the clocking feature may lie at any angle, but only at its distance"
+    with scenarios {
+  exact = ring_drawing.replace(`"holes"`, `"clocking_distance_tolerance": 0, "holes"`)
+  turned = ring_part
+    .replace(`"x": 0, "y": 380000`, `"x": 228000, "y": 304000`)
+    .replace(`"x": 400000, "y": 0`, `"x": 320000, "y": -240000`)
+    .replace(`"x": 0, "y": 400000`, `"x": 240000, "y": 320000`)
+    .replace(`"x": -400000, "y": 0`, `"x": -320000, "y": 240000`)
+    .replace(`"x": 0, "y": -400000`, `"x": -240000, "y": -320000`)
+
+  with_tool(() => {
+    expect run_on(exact, turned).exit_code == 0
+    expect run_on(exact, ring_part.replace("380000", "380001")) == refusal(
+      "the clocking feature was measured 380001 micrometers from the center, "
+        + "but is drawn at 380000, with a tolerance of 0"
+    )
   })
 }
 

@@ -50,6 +50,7 @@ pub type Mismatch =
   | not_drawn(Text)
   | not_measured(Text)
   | clocking_not_measured
+  | clocking_misplaced(measured_distance: Int, drawn_distance: Int, tolerance: Tolerance)
 
 Mismatch is Shown {
   fn text(self) -> Text {
@@ -59,6 +60,9 @@ Mismatch is Shown {
       :not_drawn(id) => "hole {id} was measured, but isn't on the drawing"
       :not_measured(id) => "hole {id} wasn't measured"
       :clocking_not_measured => "the clocking feature wasn't measured"
+      :clocking_misplaced(measured, drawn, tolerance) =>
+        "the clocking feature was measured {measured} micrometers from the center, "
+          + "but is drawn at {drawn}, with a tolerance of {tolerance}"
     }
   }
 }
@@ -175,4 +179,50 @@ pub spec fn clocking_matches(drawing: Drawing, measured: Datums) -> Bool {
   found = squared_length(actual.x - measured.center.x, actual.y - measured.center.y)
   root_is_at_most(found, drawn, drawing.clocking_distance_tolerance)
     and root_is_at_most(drawn, found, drawing.clocking_distance_tolerance)
+}
+
+// However the distances round, one that's known to be beyond the tolerance never gets through.
+pub proof fn too_far_is_refused(square: Int, other: Int, tolerance: Int, far: Int, near: Int) {
+  require tolerance >= 0, other >= 0, near >= 0
+  require far * far <= square, other <= near * near, far - near > tolerance
+  claim not root_is_at_most(square, other, tolerance)
+
+  excess = square - other - tolerance * tolerance
+  square_grows(near + tolerance, far)
+  square_grows(2 * near * tolerance, excess)
+  mul_monotonic(other, near * near, 4 * tolerance * tolerance)
+}
+
+proof fn square_grows(small: Int, large: Int) {
+  require 0 <= small < large
+  claim small * small < large * large
+}
+
+// The square of the distance from the center to the clocking feature, which is a whole number.
+fn Datums.squared_span(self) -> Size? {
+  clocking = try @clocking
+  (x, y) = (clocking.x - @center.x, clocking.y - @center.y)
+  x * x + y * y
+}
+
+// The square root, to the nearest whole number.
+fn nearest_root(square: Size) -> Int {
+  claim result * (result - 1) <= square <= result * (result + 1)
+
+  ((4 * square).isqrt() + 1) / 2
+}
+
+// Every hole's position rests on the clocking feature, so one that's out of place voids them all.
+pub fn check_clocking(drawing: Drawing, measured: Datums) {
+  claim succeeds == clocking_matches(drawing, measured)
+
+  drawn = drawing.datums.squared_span() else return
+  found = measured.squared_span() else fail Mismatch.clocking_not_measured
+  tolerance = drawing.clocking_distance_tolerance
+
+  // (√found - √drawn)² > tolerance², with the roots squared away so that the limit is exact.
+  excess = i128(found + drawn - tolerance * tolerance)
+  if excess > 0 and excess * excess > 4 * i128(found) * drawn {
+    fail Mismatch.clocking_misplaced(nearest_root(found), nearest_root(drawn), tolerance)
+  }
 }
