@@ -45,6 +45,7 @@ Both files are JSON, and examples/ has samples. Every length is a whole number o
 | `max_rotation_degrees` | How far the pattern may turn either way. 0 fixes it, and 180 frees it, as it must be if there's no clocking feature |
 | `clocking_distance_tolerance` | How far the measured distance from center to clocking feature may be from the drawn one, either way. Beyond that, the part gets no verdict. It's 1000 if left out, and ignored if there's no clocking feature |
 | `callout` | `min_diameter`, `max_diameter`, `position_tolerance` (a diameter) and `earns_bonus`, which is true for a tolerance at maximum material condition |
+| `callout.min_rework_range` | The room to leave for boring error. A hole is offered rework only if the range's upper end less its lower end is at least this. It can be up to `max_diameter` less `min_diameter`, and is 0 if left out, in a hole's own callout too |
 | `holes` | Each hole's `id`, `x` and `y`, and its own `callout` if it differs from the pattern's |
 
 The measurements have the same `datums`, and `holes` with an `id`, `x`, `y` and `diameter`. They're
@@ -87,16 +88,16 @@ as computed:
 - A hole passes exactly when its size is within limits and its position error is within its
   tolerance plus any bonus. An oversized hole never passes, and always sends the part to review.
 - Rework only enlarges, stays within the size limits, and offers exactly the diameters that pass
-  under that alignment. A hole is given up only if no larger diameter would. A part is only sent to
-  rework if that leaves every hole good.
+  under that alignment. No range is narrower than its callout asks, and a hole is given up only if
+  no range of that width would save it. A part is only sent to rework if that leaves every hole good.
 - Each hole's bonus and margins are exact, and the part's two margins are the least of its holes'.
 - A part is accepted exactly when every hole passes, which is when neither least margin is negative.
   It goes to review exactly when a hole is given up.
 
 The choice of rotation is proved only in part. The search gives each rotation a score, and for any
-number of holes, it's proved that a higher score means fewer holes that enlarging can't bring into
-position, or as many and fewer to enlarge. So the highest score passes or saves a part if any other
-would. That the search finds the highest is only tested.
+number of holes, it's proved that a higher score means fewer holes that rework can't bring into
+position, or as many and fewer to enlarge. So the highest score passes a part, or saves it with wide
+enough ranges, if any other would. That the search finds the highest is only tested.
 
 These are only tested:
 - The geometry, which uses floating point: aligning to the datums, computing position errors, and
@@ -104,11 +105,13 @@ These are only tested:
 - That the rotation is the best one, so that no part is reworked or held needlessly, and the widest
   margin is left. A model tries many rotations, and checks the order of preference in NOTES.md for
   every verdict. It's run on small rings, on casings of 24 to 200 holes, and on parts that are
-  nothing like their drawings, up to 10 m. Reworked parts are inspected again.
+  nothing like their drawings, up to 10 m, with least rework ranges and without. Reworked parts are
+  inspected again.
 - That an inspection never crashes or hangs. The proofs cover those that finish.
 - Reading the files, the wording of a refusal, printing the report, and the exit codes.
 - That another project can add the library and call it.
 
 These are checked at run time, as a drawing or its measurements are read or built: that each number
-is in range, no id is empty, the size limits are in order, the drawing has a hole, a clocking
-feature isn't at the center, and a drawing without one leaves the pattern free to turn.
+is in range, no id is empty, the size limits are in order and hold the least rework range, the drawing
+has a hole, a clocking feature isn't at the center, and a drawing without one leaves the pattern
+free to turn.

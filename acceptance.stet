@@ -162,6 +162,16 @@ pub fn inspect(drawing: Drawing, measurements: Measurements) -> Report fails Mis
     }
   }
 
+  // No rework range is narrower than its hole's callout asks.
+  claim if succeeds {
+    every i, drawn in drawing.holes {
+      if result.holes[i].judgment.finding is :enlarge(rework) {
+        rework.max_diameter - rework.min_diameter
+          >= (drawn.callout else drawing.callout).min_rework_range
+      }
+    }
+  }
+
   pairs = part.pair_holes(drawing, measurements)
   part.check_clocking(drawing, measurements.datums)
   on_datums = alignment.to_datums(drawing.datums, measurements.datums)

@@ -25,7 +25,11 @@ fn turned_by(angle: F64, x: Int, y: Int) -> Point {
 }
 
 // The holes are evenly spaced, 400 mm from the center, so a ring of four has them on the axes.
-fn inspect_ring(max_rotation_degrees: RotationLimit, made: [Made]) -> Report {
+fn inspect_ring(
+  max_rotation_degrees: RotationLimit,
+  made: [Made],
+  min_rework_range: Tolerance = 0,
+) -> Report {
   var drawn = List<DrawnHole>(), measured = List<MeasuredHole>()
   for i, Made { diameter, outward, ahead } in made {
     angle = tau * F64(i) / F64(made.size)
@@ -36,7 +40,8 @@ fn inspect_ring(max_rotation_degrees: RotationLimit, made: [Made]) -> Report {
   }
 
   datums = Datums { center: Point { x: 0, y: 0 }, clocking: Point { x: 300_000, y: 0 } }
-  drawing = Drawing { datums, max_rotation_degrees, callout: bolt_hole, holes: drawn }
+  callout = Callout { ..bolt_hole, min_rework_range }
+  drawing = Drawing { datums, max_rotation_degrees, callout, holes: drawn }
   inspect(drawing, Measurements { datums, holes: measured })
 }
 
@@ -127,6 +132,59 @@ test "every hole is reworked, however many there are, when that's what it takes 
   expect report.findings().all(finding => finding is :enlarge(_))
 }
 
+test "more holes are cut, if cutting one would leave too little room for boring error" {
+  made = [Made { ahead: 259 }, good, good, good]
+  expect inspect_ring(1.0, made).findings() == [enlarge_to(8100), :pass, :pass, :pass]
+
+  report = inspect_ring(1.0, made, min_rework_range: 20)
+  expect report.verdict == :rework
+  expect report.findings()
+    .all(finding => finding == enlarge_to(8059) or finding == enlarge_to(8060))
+}
+
+// A turn shares the stray hole's error between it and the others. Their errors add up to just over
+// twice its distance, since it's also a little too far out.
+test "a part goes to review only if no sharing of the error leaves wide enough ranges" {
+  (ahead, range) = (each(215..305), each(0, 1, 20, 79, 80, 81, 100))
+  (if_uncut, if_cut) = (220, 300 - range)
+  report = inspect_ring(1.0, [Made { ahead }, good, good, good], min_rework_range: range)
+  cut = report.findings().count(finding => finding is :enlarge(_))
+  if 2 * ahead < 2 * if_uncut {
+    expect report.verdict == :accept
+  } else if 2 * ahead < if_cut + if_uncut {
+    expect (report.verdict, cut) == (:rework, 1)
+  } else if 2 * ahead < 2 * if_cut {
+    expect (report.verdict, cut) == (:rework, 4)
+  } else {
+    expect report.verdict == :engineering_review
+  }
+}
+
+test "a range that's too narrow sends the part to review, unless the hole passes as it stands" {
+  (first, error, finding, verdict) = each(
+    (Made { outward: 140 }, 280, enlarge_to(8080), Verdict.rework),
+    (Made { outward: 140, ahead: 5 }, 281, Finding.out_of_position, Verdict.engineering_review),
+    (Made { diameter: 8095, outward: 147 }, 294, Finding.pass, Verdict.accept),
+    (
+      Made { diameter: 8095, outward: 148 },
+      296,
+      Finding.out_of_position,
+      Verdict.engineering_review,
+    ),
+  )
+
+  report = inspect_ring(0.0, [first, good, good, good], min_rework_range: 20)
+  expect (report.errors()[0], report.findings()[0], report.verdict) == (error, finding, verdict)
+}
+
+test "a hole that's too large to rework is turned to pass at its own size" {
+  large = Made { diameter: 8095, ahead: 255 }
+  report = inspect_ring(1.0, [large, good, good, good], min_rework_range: 20)
+
+  // Errors of 292.5 and 217.5 leave the same margin, against the 295 and 220 that are allowed.
+  expect (report.verdict, report.position_margin) == (:accept, 2)
+}
+
 test "no good hole is cut to favor undersized ones, which have to be cut anyway" {
   small = Made { diameter: 7999, ahead: 240 }
   report = inspect_ring(1.0, [small, small, small, good])
@@ -139,6 +197,14 @@ test "an undersized hole's margin counts at its largest size" {
 
   // Errors of 139.5 and 60.5 leave the same margin, against the 300 and 221 that are allowed.
   expect report.errors() == [140, 61, 61, 61]
+}
+
+test "with a least rework range, it counts at that much less" {
+  other = Made { diameter: 8021 }
+  made = [Made { diameter: 7999, ahead: 100 }, other, other, other]
+
+  // Now 280 and 221 are allowed.
+  expect inspect_ring(1.0, made, min_rework_range: 20).errors() == [130, 71, 71, 71]
 }
 
 test "a hole of exactly the smallest size is left uncut, if a turn can pass it" {

@@ -1,7 +1,8 @@
 // Chooses the one rotation at which a whole pattern is judged. In order of importance, it wants:
-// 1. the fewest holes that enlarging couldn't bring into position
+// 1. the fewest holes that rework couldn't bring into position
 // 2. the fewest holes to enlarge
 // 3. the most position margin on the tightest hole, taking one that's enlarged at its largest size
+//    less its `min_rework_range`
 //
 // Each hole is in position over one arc of rotations, so the search compares arcs. It takes no
 // steps that could miss a narrow one.
@@ -36,7 +37,7 @@ fn goals_for(pairs: [Pair]) -> List<Goal> {
     can_be_saved = Goal {
       true_position,
       measured_position,
-      allowed_error: callout.allowed_error(callout.max_diameter),
+      allowed_error: callout.savable_error(diameter),
       weight: pairs.size + 1,
     }
 

@@ -159,6 +159,24 @@ fn clocking_distance(datums: Datums) -> F64 {
   seen_from(datums, clocking.x, clocking.y).0
 }
 
+// The same part, where each callout asks for a least rework range, from none up to all there is.
+fn Sample.with_rework_ranges(take self, seed: u32) -> Sample {
+  var rng = random.new(seed), made = self
+  for edit drawn in made.drawing.holes {
+    callout = drawn.callout else panic("every sample hole has its own callout")
+    widest = (callout.max_diameter - callout.min_diameter) / [1, 3][rng.below(2)]
+    drawn.callout = Callout { ..callout, min_rework_range: rng.between(0, widest) }
+  }
+
+  made
+}
+
+// Runs the test on the part as it is, and again with least rework ranges.
+fn either_way(make: fn(u32) -> Sample, seed: u32) -> Sample {
+  made = make(seed)
+  if each(false, true) { made.with_rework_ranges(seed) } else { made }
+}
+
 // A point's distance from the center, and its angle from the clocking feature.
 fn seen_from(datums: Datums, x: Int, y: Int) -> (F64, F64) {
   clocking = datums.clocking else panic("every sample has a clocking feature")
@@ -188,10 +206,12 @@ fn Sample.outcome_at(self, degrees: F64) -> Outcome {
     diameter = @measurements.holes[i].diameter
     room = F64(callout.position_tolerance) - error + 1e-9
     margin_now = room + if callout.earns_bonus { F64(diameter - 500) } else { 0.0 }
-    margin_at_largest = room + if callout.earns_bonus { 20.0 } else { 0.0 }
-    if diameter > 520 or margin_at_largest < 0.0 {
+    margin_if_cut = room
+      + if callout.earns_bonus { F64(20 - callout.min_rework_range) } else { 0.0 }
+    is_bad = diameter < 500 or margin_now < 0.0
+    if diameter > 520 or (is_bad and margin_if_cut < 0.0) {
       outcome.lost += 1
-    } else if diameter < 500 or margin_now < 0.0 {
+    } else if is_bad {
       outcome.cut += 1
     }
 
@@ -214,14 +234,14 @@ fn Sample.rank(self, errors: [Int]) -> Rank {
     callout = @drawing.holes[i].callout else panic("every sample hole has its own callout")
     size = min(@measurements.holes[i].diameter, callout.max_diameter)
     is_undersized = size < callout.min_diameter
-    at_largest = margin_at(callout, callout.max_diameter, error)
-    margin = if is_undersized { at_largest } else { margin_at(callout, size, error) }
-    if at_largest < 0 {
+    if_cut = margin_at(callout, callout.max_diameter - callout.min_rework_range, error)
+    margin = if is_undersized { if_cut } else { margin_at(callout, size, error) }
+    if margin < 0 and if_cut < 0 {
       lost += 1
       worst_miss = max(worst_miss, -margin)
     } else if is_undersized or margin < 0 {
       cut += 1
-      tightest = min(tightest, at_largest)
+      tightest = min(tightest, if_cut)
     } else {
       tightest = min(tightest, margin)
     }
@@ -261,7 +281,7 @@ fn sweep(reach: F64, steps: Int) -> List<F64> {
 fn Sample.report(self) -> Report { inspect(@drawing, @measurements) }
 
 test "the report is true of the one rotation that it gives" (seed: u32) {
-  made = sample(seed)
+  made = either_way(sample, seed)
   report = made.report()
   degrees = report.alignment.pattern_rotation_degrees
   expect degrees.abs() <= made.drawing.max_rotation_degrees
@@ -272,7 +292,7 @@ test "the report is true of the one rotation that it gives" (seed: u32) {
 }
 
 test "no permitted rotation does better" {
-  made = sample(u32(each(0..400)))
+  made = either_way(sample, u32(each(0..400)))
   report = made.report()
   found = made.outcome_at(report.alignment.pattern_rotation_degrees)
   limit = made.drawing.max_rotation_degrees
@@ -285,7 +305,7 @@ test "no permitted rotation does better" {
 }
 
 test "no permitted rotation comes earlier in the order of preference, whatever the verdict" {
-  made = sample(u32(each(0..400)))
+  made = either_way(sample, u32(each(0..400)))
   limit = made.drawing.max_rotation_degrees
   made.expect_best_rank(sweep(limit, if limit == 180.0 { 4000 } else { 100 }))
 }
@@ -293,17 +313,18 @@ test "no permitted rotation comes earlier in the order of preference, whatever t
 // No casing's best rotation is beyond 0.08 degrees, and each step moves a hole by half a
 // micrometer.
 test "nor does one on a casing of real size" {
-  made = casing(u32(each(0..100)))
+  made = either_way(casing, u32(each(0..100)))
   made.expect_best_rank(sweep(min(made.drawing.max_rotation_degrees, 0.08), 1100))
 }
 
 test "nor does one on a part that's nothing like its drawing" {
-  made = jumble(u32(each(0..600)))
+  made = either_way(jumble, u32(each(0..600)))
   made.expect_best_rank(sweep(made.drawing.max_rotation_degrees, 1000))
 }
 
 test "a part is accepted after its rework, at either end of the suggested ranges" (seed: u32) {
-  var made = each(sample(seed), casing(seed), jumble(seed)), rng = random.new(seed)
+  var made = either_way(_ => each(sample(seed), casing(seed), jumble(seed)), seed)
+  var rng = random.new(seed)
   report = made.report()
   if report.verdict != :rework { return }
 

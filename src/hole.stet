@@ -21,12 +21,17 @@ pub data Callout {
   max_diameter: Diameter,
   position_tolerance: Tolerance,
   earns_bonus: Bool,  // The tolerance applies at maximum material condition, the circled M.
-} where min_diameter <= max_diameter, "min_diameter is above max_diameter"
+  min_rework_range: Tolerance = 0,  // The room that a rework range has to leave for boring error.
+}
+  where min_diameter <= max_diameter, "min_diameter is above max_diameter",
+    min_rework_range <= max_diameter - min_diameter,
+    "min_rework_range is more than max_diameter less min_diameter"
 
 // Enlarging the hole about its present center, to any diameter in this range, makes it pass.
 pub data Rework { min_diameter: Diameter, max_diameter: Diameter }
 
-// Enlarging can't save a hole that's `oversized` or `out_of_position`.
+// Enlarging can't save a hole that's `oversized`. One that's `out_of_position` has no range of
+// passing diameters that's as wide as its callout asks.
 pub type Finding = pass | enlarge(Rework) | oversized | out_of_position
 
 pub Finding is Json { tag = :member("type") }
@@ -49,6 +54,12 @@ pub spec fn conforms(callout: Callout, diameter: Int, position_error: Int) -> Bo
     and position_error <= callout.position_tolerance + extra_room
 }
 
+// The hole is good at both ends of a range that starts at `smallest` and is as wide as is asked.
+pub spec fn can_bore_from(callout: Callout, smallest: Int, position_error: Int) -> Bool {
+  conforms(callout, smallest, position_error)
+    and conforms(callout, smallest + callout.min_rework_range, position_error)
+}
+
 // The extra position error that a hole earns by its size. Size beyond the limits earns nothing.
 fn Callout.bonus(self, diameter: Diameter) -> Tolerance {
   if not @earns_bonus { return 0 }
@@ -60,9 +71,14 @@ pub fn Callout.allowed_error(self, diameter: Diameter) -> Int {
   @position_tolerance + @bonus(diameter)
 }
 
+// The largest position error at which a hole of this diameter passes, or can be reworked.
+pub fn Callout.savable_error(self, diameter: Diameter) -> Int {
+  @allowed_error(max(diameter, @max_diameter - @min_rework_range))
+}
+
 fn Callout.finding(self, diameter: Diameter, position_error: PositionError) -> Finding {
   if diameter > @max_diameter { return :oversized }
-  if position_error > @allowed_error(@max_diameter) { return :out_of_position }
+  if position_error > @savable_error(diameter) { return :out_of_position }
 
   bonus_needed = max(position_error - @position_tolerance, 0)
   smallest_passing = @min_diameter + bonus_needed
@@ -88,10 +104,15 @@ pub fn judge(callout: Callout, diameter: Diameter, position_error: PositionError
     }
   }
 
-  // A hole is given up only if no amount of enlarging would save it.
+  // It leaves the room for boring error that the callout asks for.
+  claim if result.finding is :enlarge(rework) {
+    rework.max_diameter - rework.min_diameter >= callout.min_rework_range
+  }
+
+  // A hole is given up only if no range of that width would save it.
   claim if result.finding is :oversized | :out_of_position {
     every size: Int {
-      size < diameter or not conforms(callout, size, position_error)
+      size < diameter or not can_bore_from(callout, size, position_error)
     }
   }
 

@@ -48,3 +48,16 @@ test "with zero tolerance, a hole has only the room that it earns" {
   expect judge(callout, 8000, 0).finding == :pass
   expect judge(callout, 8000, 1).finding == enlarge_to(8001)
 }
+
+test "a hole is offered rework only if the range is as wide as its callout asks" {
+  callout = Callout { ..with_bonus, min_rework_range: 20 }
+  expect judge(callout, 8020, 241).finding == enlarge_to(8041)
+  expect judge(callout, each(7990, 8020, 8079), 280).finding == enlarge_to(8080)
+  expect judge(callout, each(7990, 8020, 8080), 281).finding == :out_of_position
+}
+
+test "an undersized hole that needs no bonus has the whole range" {
+  callout = Callout { ..each(with_bonus, without_bonus), min_rework_range: 100 }
+  expect judge(callout, 7990, 200).finding == enlarge_to(8000)
+  expect judge(callout, 7990, 201).finding == :out_of_position
+}

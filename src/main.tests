@@ -238,6 +238,33 @@ test "with no tolerance, the clocking feature may lie at any angle, but only at 
   })
 }
 
+fn with_rework_range(range: Int) -> Text {
+  ring_drawing.replace("true", `true, "min_rework_range": ` + "{range}")
+}
+
+test "a least rework range may be as wide as the size limits, and no wider" with scenarios {
+  undersized =
+    ring_part.replace(` 400000, "y": 0, "diameter": 8020`, ` 400000, "y": 0, "diameter": 7990`)
+  with_tool(() => {
+    outcome = run_on(with_rework_range(100), undersized)
+    expect outcome.exit_code == 3 and outcome.stdout.count("enlarge to 8000..8100\n") == 1
+    expect run_on(with_rework_range(101), undersized)
+      == refusal(`drawing: "callout": min_rework_range is more than max_diameter less min_diameter`)
+    expect run_on(with_rework_range(-1), undersized)
+      == refusal(`drawing: "callout.min_rework_range": must be 0 to 10000000`)
+  })
+}
+
+test "a hole's own callout doesn't take the pattern's least rework range" with scenarios {
+  own = `"H1", "callout": { "min_diameter": 8000, "max_diameter": 8100, `
+    + `"position_tolerance": 200, "earns_bonus": true }`
+  far_out = ring_part.replace(`"x": 400000`, `"x": 400150`)
+  with_tool(() => {
+    expect run_on(with_rework_range(20), far_out).exit_code == 4
+    expect run_on(with_rework_range(20).replace(`"H1"`, own), far_out).exit_code == 3
+  })
+}
+
 test "a damaged file gets a verdict or a refusal, and never a crash" (position: u16, new_byte: u8?)
     with scenarios {
   var damaged = copy good_part.bytes

@@ -10,9 +10,11 @@ spec fn error_of(pair: Pair, errors: Errors) -> Int {
   errors.get((pair.true_position, pair.measured_position)) else 0
 }
 
-// Even at its largest size, the hole would be out of position.
+// It's out of position as it is, and somewhere in even the highest range that it could be bored to.
 spec fn is_lost(pair: Pair, errors: Errors) -> Bool {
-  not hole.conforms(pair.callout, pair.callout.max_diameter, error_of(pair, errors))
+  highest_start = pair.callout.max_diameter - pair.callout.min_rework_range
+  not is_uncut(pair, errors)
+    and not hole.can_bore_from(pair.callout, highest_start, error_of(pair, errors))
 }
 
 // It passes as it is, or would if it weren't oversized.
@@ -60,8 +62,8 @@ spec fn is_good(pair: Pair, errors: Errors) -> Bool {
 }
 
 spec fn can_be_made_good(pair: Pair, errors: Errors) -> Bool {
-  any size in pair.diameter..=pair.callout.max_diameter {
-    hole.conforms(pair.callout, size, error_of(pair, errors))
+  is_good(pair, errors) or any size in pair.diameter..=pair.callout.max_diameter {
+    hole.can_bore_from(pair.callout, size, error_of(pair, errors))
   }
 }
 
