@@ -30,6 +30,17 @@ H8        8029         29         71        36     29     193  pass
 the true position. `margin` is the tolerance plus the bonus, less that error. `--json` prints the
 same report as JSON.
 
+A report for review is turned to lose the fewest holes, which can make the others look worse than
+they need to. So it has one more line, which is `best_position_margin` in JSON:
+
+```text
+Least margins, in micrometers: size 20, position -420
+Best position margin at any permitted rotation, in micrometers: -100
+```
+
+That's the highest that the least position margin can be under any one permitted rotation, with
+every hole at its measured size.
+
 The exit code is 0 for accept, 3 for rework and 4 for engineering review. It's 2 if the input can't
 be judged, and 1 if the report couldn't be written.
 
@@ -93,6 +104,8 @@ as computed:
 - Each hole's bonus and margins are exact, and the part's two margins are the least of its holes'.
 - A part is accepted exactly when every hole passes, which is when neither least margin is negative.
   It goes to review exactly when a hole is given up.
+- Just the reports for review have a best position margin. It's never below the least one, and one
+  permitted rotation really leaves that much on every hole. That none leaves more is only tested.
 
 The choice of rotation is proved only in part. The search gives each rotation a score, and for any
 number of holes, it's proved that a higher score means fewer holes that rework can't bring into
@@ -106,9 +119,9 @@ These are only tested:
   margin is left. A model tries many rotations, and checks the order of preference in NOTES.md for
   every verdict. It's run on small rings, on casings of 24 to 200 holes, and on parts that are
   nothing like their drawings, up to 10 m, with least rework ranges and without. Reworked parts are
-  inspected again.
+  inspected again. The best position margin is compared with the model's on the same parts.
 - That an inspection never crashes or hangs. The proofs cover those that finish.
-- Reading the files, the wording of a refusal, printing the report, and the exit codes.
+- Reading the files, the wording and the distances in a refusal, printing the report, and the exit codes.
 - That another project can add the library and call it.
 
 These are checked at run time, as a drawing or its measurements are read or built: that each number

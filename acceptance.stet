@@ -41,6 +41,10 @@ pub data Report {
   size_margin: Int,
   position_margin: Int,
 
+  // Only a report for review has this. It's the highest that `position_margin` could be under any
+  // one permitted rotation, which needn't be the one in `alignment`.
+  best_position_margin: Int? = none,
+
   alignment: Alignment,
   holes: List<HoleReport>,  // in the drawing's order
 }
@@ -59,6 +63,13 @@ fn verdict_on(holes: [HoleReport]) -> Verdict {
 
 fn least_margin(holes: [HoleReport], margin: fn(Judgment) -> Int) -> Int {
   holes.map(each => margin(each.judgment)).min() else panic("a drawing has at least one hole")
+}
+
+fn judge_holes(pairs: [part.Pair], shared: Alignment) -> List<HoleReport> {
+  pairs.map(pair => {
+    error = shared.position_error(pair.true_position, pair.measured_position)
+    HoleReport { id: pair.id, judgment: hole.judge(pair.callout, pair.diameter, error) }
+  })
 }
 
 spec fn is_least(least: Int, margins: [Int]) -> Bool {
@@ -125,6 +136,35 @@ pub fn inspect(drawing: Drawing, measurements: Measurements) -> Report fails Mis
     is_least(result.position_margin, result.holes.map(each => each.judgment.position_margin))
   }
 
+  claim if succeeds {
+    (result.best_position_margin is not none) == (result.verdict == :engineering_review)
+  }
+
+  claim if succeeds and result.best_position_margin is some(best) { best >= result.position_margin }
+
+  // The best margin never flatters the part. One permitted rotation really leaves that much on
+  // every hole, at its measured size.
+  claim if succeeds and result.best_position_margin is some(best) {
+    any turned: Alignment {
+      identical(turned, Alignment {
+        ..result.alignment,
+        pattern_rotation_degrees: turned.pattern_rotation_degrees,
+      })
+        and turned.pattern_rotation_degrees.abs() <= drawing.max_rotation_degrees
+        and every drawn in drawing.holes {
+          any measured in measurements.holes {
+            measured.id == drawn.id
+              and best
+                <= hole.judge(
+                  drawn.callout else drawing.callout,
+                  measured.diameter,
+                  turned.position_error(drawn.position(), measured.position()),
+                ).position_margin
+          }
+        }
+    }
+  }
+
   // The margins never disagree with the verdict.
   claim if succeeds {
     (result.verdict == :accept) == (result.size_margin >= 0 and result.position_margin >= 0)
@@ -177,15 +217,35 @@ pub fn inspect(drawing: Drawing, measurements: Measurements) -> Report fails Mis
   on_datums = alignment.to_datums(drawing.datums, measurements.datums)
   pattern_rotation_degrees = best_fit.rotation(on_datums, pairs, drawing.max_rotation_degrees)
   shared = Alignment { ..on_datums, pattern_rotation_degrees }
-  holes = pairs.map(pair => {
-    error = shared.position_error(pair.true_position, pair.measured_position)
-    HoleReport { id: pair.id, judgment: hole.judge(pair.callout, pair.diameter, error) }
-  })
+  holes = judge_holes(pairs, shared)
+  verdict = verdict_on(holes)
+  position_margin = least_margin(holes, each => each.position_margin)
+
+  var best_position_margin: Int? = none
+  if verdict == :engineering_review {
+    degrees = best_fit.closest_rotation(on_datums, pairs, drawing.max_rotation_degrees)
+    closest = Alignment { ..on_datums, pattern_rotation_degrees: degrees }
+    closest_margin = least_margin(judge_holes(pairs, closest), each => each.position_margin)
+
+    // The search forgives less rounding than a judgment does, so the rotation shown may beat it.
+    best_position_margin = max(position_margin, closest_margin)
+
+    spec turned = if closest_margin > position_margin { closest } else { shared }
+    prove every pair in pairs {
+      max(position_margin, closest_margin)
+        <= hole.judge(
+          pair.callout,
+          pair.diameter,
+          turned.position_error(pair.true_position, pair.measured_position),
+        ).position_margin
+    }
+  }
 
   Report {
-    verdict: verdict_on(holes),
+    verdict,
     size_margin: least_margin(holes, each => min(each.margin_above_min, each.margin_below_max)),
-    position_margin: least_margin(holes, each => each.position_margin),
+    position_margin,
+    best_position_margin,
     alignment: shared,
     holes,
   }

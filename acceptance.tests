@@ -218,6 +218,34 @@ test "a stray hole doesn't drag the others out of position" {
   expect report.alignment.pattern_rotation_degrees == 0.0
 }
 
+test "a report for review gives the best margin that the drawing's rotation would allow" {
+  stray = [Made { ahead: 1000 }, good, good, good]
+  report = inspect_ring(1.0, stray)
+  expect report.findings() == [:out_of_position, :pass, :pass, :pass]
+  expect (report.position_margin, report.best_position_margin) == (-1780, -781)
+  expect inspect_ring(0.0, stray).best_position_margin == -1780
+
+  // This turn brings it 69.8 micrometers nearer.
+  expect inspect_ring(0.01, stray).best_position_margin == -1641
+}
+
+test "the best margin takes each hole at its measured size, whatever rework might do" {
+  oversized = inspect_ring(1.0, [Made { diameter: 8101 }, good, good, good])
+  expect (oversized.verdict, oversized.best_position_margin) == (:engineering_review, 220)
+
+  // Errors of just over 990 and 1010 leave the same margin, against the 200 and 220 that are
+  // allowed.
+  undersized = [Made { diameter: 7990, ahead: 1000 }, good, good, good]
+  expect inspect_ring(1.0, undersized, each(0, 20)).best_position_margin == -791
+
+  narrow = [Made { outward: 140, ahead: 5 }, good, good, good]
+  expect inspect_ring(0.0, narrow, min_rework_range: 20).best_position_margin == -61
+}
+
+test "no other report has a best margin" {
+  expect inspect_ring(1.0, [each(good, Made { diameter: 7990 }), good]).best_position_margin is none
+}
+
 test "a ring of the wrong size is still turned into line, so that its errors make sense" {
   report = inspect_ring(180.0, [Made { outward: 500, ahead: 2000 }; 4])
   expect report.errors() == [1010; 4]

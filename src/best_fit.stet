@@ -4,6 +4,8 @@
 // 3. the most position margin on the tightest hole, taking one that's enlarged at its largest size
 //    less its `min_rework_range`
 //
+// For a part that goes to review, it also finds the rotation that's closest to passing every hole.
+//
 // Each hole is in position over one arc of rotations, so the search compares arcs. It takes no
 // steps that could miss a narrow one.
 
@@ -61,22 +63,16 @@ fn best_with_margin(start: Alignment, goals: [Goal], limit: RotationLimit, margi
   arcs.heaviest_overlap(fits, limit)
 }
 
-// Returns how many degrees to turn the pattern from `start`.
-pub fn rotation(start: Alignment, pairs: [Pair], limit: RotationLimit) -> F64 {
-  claim -limit <= result <= limit
-
-  goals = goals_for(pairs)
-  var margin = 0, best = best_with_margin(start, goals, limit, margin)
-
-  // If no hole fits at any rotation, the most useful picture is the one where the worst hole misses
-  // by the least. So start from a margin so negative that they all fit.
-  if best.weight == 0 {
-    margin = -largest_error
-    best = best_with_margin(start, goals, limit, margin)
-  }
-
-  // Bisect for the widest margin that gives up no weight.
-  var too_wide = largest_error
+// Bisects for the widest margin that gives up no weight, and returns its rotation. `found` is the
+// best with `found_margin` to spare.
+fn widen_margin(
+  start: Alignment,
+  goals: [Goal],
+  limit: RotationLimit,
+  found_margin: Int,
+  found: Overlap,
+) -> F64 {
+  var margin = found_margin, best = found, too_wide = largest_error
   while too_wide - margin > 1 {
     trial_margin = margin + (too_wide - margin) / 2
     trial = best_with_margin(start, goals, limit, trial_margin)
@@ -89,4 +85,38 @@ pub fn rotation(start: Alignment, pairs: [Pair], limit: RotationLimit) -> F64 {
   }
 
   best.angle
+}
+
+// The rotation where the worst goal has the most to spare, or misses by the least. It starts from a
+// margin so negative that they all fit.
+fn closest_to_all(start: Alignment, goals: [Goal], limit: RotationLimit) -> F64 {
+  all_fit = best_with_margin(start, goals, limit, -largest_error)
+  widen_margin(start, goals, limit, -largest_error, all_fit)
+}
+
+// Returns how many degrees to turn the pattern from `start`.
+pub fn rotation(start: Alignment, pairs: [Pair], limit: RotationLimit) -> F64 {
+  claim -limit <= result <= limit
+
+  goals = goals_for(pairs)
+  best = best_with_margin(start, goals, limit, 0)
+
+  // If no hole fits at any rotation, the most useful picture is the one where the worst hole misses
+  // by the least.
+  if best.weight == 0 { return closest_to_all(start, goals, limit) }
+  widen_margin(start, goals, limit, 0, best)
+}
+
+// The turn from `start` that leaves the highest least position margin, with no hole enlarged.
+pub fn closest_rotation(start: Alignment, pairs: [Pair], limit: RotationLimit) -> F64 {
+  claim -limit <= result <= limit
+
+  goals = pairs.map(pair => Goal {
+    true_position: pair.true_position,
+    measured_position: pair.measured_position,
+    allowed_error: pair.callout.allowed_error(pair.diameter),
+    weight: 1,
+  })
+
+  closest_to_all(start, goals, limit)
 }

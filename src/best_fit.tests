@@ -273,6 +273,18 @@ fn Sample.expect_best_rank(self, rivals: [F64]) {
   if report.alignment.pattern_rotation_degrees != 0.0 { expect found > @rank_at(0.0) }
 }
 
+// The least position margin at this rotation, unrounded, with every hole at its measured size.
+fn Sample.least_margin_at(self, degrees: F64) -> F64 {
+  var least = F64.infinity()
+  for i, error in @errors_at(degrees) {
+    callout = @drawing.holes[i].callout else panic("every sample hole has its own callout")
+    size = @measurements.holes[i].diameter.clamp(callout.min_diameter, callout.max_diameter)
+    least = min(least, F64(margin_at(callout, size, 0)) - error)
+  }
+
+  least
+}
+
 // Evenly spaced rotations from `-reach` to `reach`.
 fn sweep(reach: F64, steps: Int) -> List<F64> {
   List.filled_by(2 * steps + 1, step => reach * (F64(step - steps) / F64(steps)))
@@ -320,6 +332,33 @@ test "nor does one on a casing of real size" {
 test "nor does one on a part that's nothing like its drawing" {
   made = either_way(jumble, u32(each(0..600)))
   made.expect_best_rank(sweep(made.drawing.max_rotation_degrees, 1000))
+}
+
+// The margin is no lower than at any rotation of a sweep, and no higher than one could be between
+// two of its steps.
+fn Sample.expect_best_margin(self, reach: F64, steps: Int) {
+  best = @report().best_position_margin else return
+  swept =
+    sweep(reach, steps).map(degrees => @least_margin_at(degrees)).max() else panic("it has steps")
+  radii = @measurements.holes.map(each => seen_from(@measurements.datums, each.x, each.y).0)
+  step_length = (reach / F64(steps)).to_radians() * (radii.max() else panic("it has holes"))
+  expect swept.floor() <= F64(best) <= swept + step_length + 1e-5
+}
+
+test "the best position margin is the best at any permitted rotation" {
+  made = either_way(sample, u32(each(0..400)))
+  limit = made.drawing.max_rotation_degrees
+  made.expect_best_margin(limit, if limit == 180.0 { 4000 } else { 100 })
+}
+
+test "so it is on a casing of real size" {
+  made = either_way(casing, u32(each(0..100)))
+  made.expect_best_margin(min(made.drawing.max_rotation_degrees, 0.08), 1100)
+}
+
+test "and on a part that's nothing like its drawing" {
+  made = either_way(jumble, u32(each(0..600)))
+  made.expect_best_margin(made.drawing.max_rotation_degrees, 1000)
 }
 
 test "a part is accepted after its rework, at either end of the suggested ranges" (seed: u32) {

@@ -90,6 +90,28 @@ test "a report for review shows what could be enlarged, but says not to cut" wit
   })
 }
 
+test "a report for review gives the best position margin after the least margins" with scenarios {
+  off_center = ring_part
+    .replace(`"x": 400000`, `"x": 400160`)
+    .replace(`"x": -400000`, `"x": -399840`)
+    .replace(`"H2", "x": 0`, `"H2", "x": 160`)
+    .replace(`"H4", "x": 0`, `"H4", "x": 160`)
+
+  with_tool(() => {
+    held = run_on(ring_drawing, off_center)
+    lines = held.stdout.lines()
+    expect held.exit_code == 4
+    expect lines[1] == "Least margins, in micrometers: size 20, position -420"
+    expect lines[2] == "Best position margin at any permitted rotation, in micrometers: -100"
+    expect lines[3].starts_with("Rotation")
+    expect run_command("--json drawing part").stdout
+      .contains(`"position_margin":-420,"best_position_margin":-100,`)
+
+    expect not run_on(ring_drawing, ring_part).stdout.contains("Best")
+    expect not run_command("--json drawing part").stdout.contains("best")
+  })
+}
+
 test "a wrong command line never looks like a verdict" with scenarios {
   with_tool(() => {
     write_file("drawing", drawing)

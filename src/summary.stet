@@ -40,10 +40,15 @@ pub fn write(report: Report) -> Text {
   holes = unicode.format_table(rows, [:left, :right, :right, :right, :right, :right, :right, :left])
   to_datums = report.alignment.datum_rotation_degrees.to_fixed(6)
   to_best_fit = report.alignment.pattern_rotation_degrees.to_fixed(6)
+  var margins =
+    "Least margins, in micrometers: size {report.size_margin}, position {report.position_margin}"
+  if report.best_position_margin is some(best) {
+    margins.add("\nBest position margin at any permitted rotation, in micrometers: {best}")
+  }
 
   """
     {headline(report.verdict)}
-    Least margins, in micrometers: size {report.size_margin}, position {report.position_margin}
+    {margins}
     Rotation, in degrees: {to_datums} to the datums, then {to_best_fit} to fit the pattern
 
     {holes}

@@ -39,6 +39,10 @@ expect_verdict good.json 0 20000
 expect_verdict small.json 3 19999
 expect_verdict large.json 4 19999
 
+# Rounding to whole micrometers leaves errors of up to 3, of the 4 that are allowed.
+grep -qx 'Best position margin at any permitted rotation, in micrometers: 1' report \
+  || { echo "large.json: expected a best position margin of 1"; exit 1; }
+
 # A report that was lost mustn't look like a verdict.
 if [ -w /dev/full ]; then
   code=0
