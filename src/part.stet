@@ -188,9 +188,7 @@ pub proof fn too_far_is_refused(square: Int, other: Int, tolerance: Int, far: In
   claim not root_is_at_most(square, other, tolerance)
 
   excess = square - other - tolerance * tolerance
-  square_grows(near + tolerance, far)
   square_grows(2 * near * tolerance, excess)
-  mul_monotonic(other, near * near, 4 * tolerance * tolerance)
 }
 
 proof fn square_grows(small: Int, large: Int) {
