@@ -100,7 +100,8 @@ as computed:
   tolerance plus any bonus. An oversized hole never passes, and always sends the part to review.
 - Rework only enlarges, stays within the size limits, and offers exactly the diameters that pass
   under that alignment. No range is narrower than its callout asks, and a hole is given up only if
-  no range of that width would save it. A part is only sent to rework if that leaves every hole good.
+  no range of that width would save it. A part is only sent to rework if that leaves every hole
+  good.
 - Each hole's bonus and margins are exact, and the part's two margins are the least of its holes'.
 - A part is accepted exactly when every hole passes, which is when neither least margin is negative.
   It goes to review exactly when a hole is given up.
@@ -121,10 +122,11 @@ These are only tested:
   nothing like their drawings, up to 10 m, with least rework ranges and without. Reworked parts are
   inspected again. The best position margin is compared with the model's on the same parts.
 - That an inspection never crashes or hangs. The proofs cover those that finish.
-- Reading the files, the wording and the distances in a refusal, printing the report, and the exit codes.
+- Reading the files, the wording and the distances in a refusal, printing the report, and the exit
+  codes.
 - That another project can add the library and call it.
 
 These are checked at run time, as a drawing or its measurements are read or built: that each number
-is in range, no id is empty, the size limits are in order and hold the least rework range, the drawing
-has a hole, a clocking feature isn't at the center, and a drawing without one leaves the pattern
-free to turn.
+is in range, no id is empty, the size limits are in order and at least `min_rework_range` apart, the
+drawing has a hole, a clocking feature isn't at the center, and a drawing without one leaves the
+pattern free to turn.

@@ -230,6 +230,7 @@ pub fn inspect(drawing: Drawing, measurements: Measurements) -> Report fails Mis
     // The search forgives less rounding than a judgment does, so the rotation shown may beat it.
     best_position_margin = max(position_margin, closest_margin)
 
+    // This names the rotation that leaves that margin, for the claim that one does.
     spec turned = if closest_margin > position_margin { closest } else { shared }
     prove every pair in pairs {
       max(position_margin, closest_margin)

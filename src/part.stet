@@ -181,7 +181,8 @@ pub spec fn clocking_matches(drawing: Drawing, measured: Datums) -> Bool {
     and root_is_at_most(drawn, found, drawing.clocking_distance_tolerance)
 }
 
-// However the distances round, one that's known to be beyond the tolerance never gets through.
+// A check on `root_is_at_most` itself. If one distance is at least `far`, the other is at most
+// `near`, and those differ by more than the tolerance, the part never gets through.
 pub proof fn too_far_is_refused(square: Int, other: Int, tolerance: Int, far: Int, near: Int) {
   require tolerance >= 0, other >= 0, near >= 0
   require far * far <= square, other <= near * near, far - near > tolerance
