@@ -15,9 +15,14 @@ None.
 5. Suggested rework only removes metal, stays within the drawing's limits, and makes the hole pass.
    No rework range is narrower than its callout's `min_rework_range`.
 6. A part isn't reworked if some permitted rotation would pass it, and isn't sent to review if some
-   permitted rotation would let rework ranges of that width save it.
+   permitted rotation would let rework ranges of that width save it, with any bores off center that
+   its callouts permit.
 7. No part gets a verdict with its clocking feature further from its drawn distance than the
    drawing's tolerance, in or out.
+8. Wherever a bore lands within its accuracy of either printed aim, at any diameter in its range, it
+   takes in the whole old hole, and passes under the alignment that every hole shares.
+9. A hole keeps its center unless its callout gives a `boring_accuracy`. So a drawing without one
+   gets the answers that it would if boring off center didn't exist.
 
 ## Other rules
 - A drawing has one pattern. Patterns that may turn separately are inspected separately.
@@ -27,25 +32,41 @@ None.
 - The clocking feature's distance is compared exactly, and only the message rounds it. So one that's
   1000.4 off is refused, though its message shows 1000. One that's measured exactly at the center is
   refused as the file is read, for giving no direction, whatever the tolerance.
-- A rework range is every diameter that passes. If its upper end less its lower end would be under
-  `min_rework_range`, the hole is out of position. A hole that passes as it stands needs no range.
-- Rework keeps the hole's measured center. There's no limit on the metal that it removes, since
-  pilot holes are really bored out.
+- The range for enlarging a hole about its center is every diameter that passes. It's offered only
+  if its upper end less its lower end is at least `min_rework_range`. A hole that passes as it
+  stands needs no range.
+- A hole is bored off center only if it would otherwise be out of position. One that passes, can be
+  enlarged about its center, or is oversized keeps that finding. A bore counts as rework.
+- A bore's move is a whole number, from 1 to half of the position error, rounded up. Its aim is that
+  far from the measured center, straight toward the true position under the shared alignment, and
+  never past it.
+- A bore's allowance is 2 × (`boring_accuracy` + 1), where the 1 covers rounding the aim. After a
+  move, the error counts as the old one less twice the move (but no less than 0), plus the
+  allowance.
+- A move's range is every diameter that passes with that error, and is at least the measured
+  diameter plus twice the move plus the allowance. It must be as wide as `min_rework_range`. The
+  move with the widest range is taken, and in a tie the longest. If none has a range, the hole is
+  out of position.
+- Each of a bore's two aims is rounded from the exact one, and may lie beyond 10 m.
+- There's no limit on the metal that rework removes, since pilot holes are really bored out.
 - A part that rework can't save goes to engineering review, and a person decides on scrap.
 - There's no guard band for measurement uncertainty, so a value exactly on its limit passes.
 - Among the permitted rotations, the one chosen leaves the fewest holes out of position, then the
-  fewest to enlarge, then the widest position margin, in whole micrometers, on the tightest hole.
-  For that margin, a hole to be enlarged counts at its largest size less `min_rework_range`, and one
-  that's out of position is left out. In a tie, the pattern stays on its datums.
+  fewest to cut in either way, then the fewest to bore off center, then the widest position margin,
+  in whole micrometers, on the tightest hole. For that margin, a hole to be enlarged counts at its
+  largest size less `min_rework_range`, one to be bored off center counts by how much more position
+  error it could have and still be saved, and one that's out of position is left out. In a tie, the
+  pattern stays on its datums.
 - If no hole can be brought into position, the rotation is the one where the worst misses by least.
   An undersized hole's miss is taken at its largest size less `min_rework_range`, and any other's at
-  its present size.
+  its present size. Boring off center doesn't shorten a miss.
 - In choosing the rotation, an oversized hole counts as one of the largest size.
 - Position error is rounded up to a whole micrometer, after one picometer is forgiven for
   floating-point rounding. That's why lengths are limited to 10 m.
 - An undersized hole has no bonus, and an oversized one has only that of the largest size.
-- A report for engineering review still shows which holes could be enlarged, but says not to cut.
-  It shows the rotation chosen above, so that one stray hole doesn't make the good ones look bad.
+- A report for engineering review still shows which holes could be enlarged or bored, and where, but
+  says not to cut. It shows the rotation chosen above, so that one stray hole doesn't make the good
+  ones look bad.
 - Only a report for review gives a best position margin: the highest that the least position margin
   can be under any one permitted rotation, with every hole at its measured size.
 - Holes are matched by their exact ids. A hole that's missing, repeated or not on the drawing gets
