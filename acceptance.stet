@@ -27,6 +27,7 @@ pub type Alignment = alignment.Alignment
 pub type Judgment = hole.Judgment
 pub type Finding = hole.Finding
 pub type Rework = hole.Rework
+pub type Bore = hole.Bore
 pub type PositionError = hole.PositionError
 pub type Mismatch = part.Mismatch
 
@@ -54,7 +55,7 @@ pub Report is Json
 fn verdict_on(holes: [HoleReport]) -> Verdict {
   if holes.any(each => each.judgment.finding is :oversized | :out_of_position) {
     :engineering_review
-  } else if holes.any(each => each.judgment.finding is :enlarge(_)) {
+  } else if holes.any(each => each.judgment.finding is :enlarge(_) | :bore(_)) {
     :rework
   } else {
     :accept

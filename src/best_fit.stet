@@ -39,7 +39,7 @@ fn goals_for(pairs: [Pair]) -> List<Goal> {
     can_be_saved = Goal {
       true_position,
       measured_position,
-      allowed_error: callout.savable_error(diameter),
+      allowed_error: callout.centered_error(diameter),
       weight: pairs.size + 1,
     }
 

@@ -22,6 +22,9 @@ pub data Callout {
   position_tolerance: Tolerance,
   earns_bonus: Bool,  // The tolerance applies at maximum material condition, the circled M.
   min_rework_range: Tolerance = 0,  // The room that a rework range has to leave for boring error.
+
+  // How far a bore's center may land from where it's aimed. Without this, a hole keeps its center.
+  boring_accuracy: Tolerance? = none,
 }
   where min_diameter <= max_diameter, "min_diameter is above max_diameter",
     min_rework_range <= max_diameter - min_diameter,
@@ -30,9 +33,14 @@ pub data Callout {
 // Enlarging the hole about its present center, to any diameter in this range, makes it pass.
 pub data Rework { min_diameter: Diameter, max_diameter: Diameter }
 
-// Enlarging can't save a hole that's `oversized`. One that's `out_of_position` has no range of
-// passing diameters that's as wide as its callout asks.
-pub type Finding = pass | enlarge(Rework) | oversized | out_of_position
+// A new hole of any diameter in this range, aimed `move` nearer to the true position, takes in all
+// of the old one, and passes.
+pub data Bore { move: Size, min_diameter: Diameter, max_diameter: Diameter }
+
+// Cutting can't save a hole that's `oversized`. One that's `out_of_position` has no range of
+// passing diameters that's as wide as its callout asks, about its own center or any that it may be
+// moved to.
+pub type Finding = pass | enlarge(Rework) | bore(Bore) | oversized | out_of_position
 
 pub Finding is Json { tag = :member("type") }
 
@@ -71,17 +79,61 @@ pub fn Callout.allowed_error(self, diameter: Diameter) -> Int {
   @position_tolerance + @bonus(diameter)
 }
 
-// The largest position error at which a hole of this diameter passes, or can be reworked.
-pub fn Callout.savable_error(self, diameter: Diameter) -> Int {
+// The largest position error at which a hole of this diameter passes, or can be enlarged to.
+pub fn Callout.centered_error(self, diameter: Diameter) -> Int {
   @allowed_error(max(diameter, @max_diameter - @min_rework_range))
+}
+
+// What a bore's landing may add to its position error, and to the diameter that takes in the old
+// hole. The 1 covers rounding its aim to whole coordinates.
+fn Callout.allowance(self) -> Size? { 2 * ((try @boring_accuracy) + 1) }
+
+// The largest position error at which a bore off center saves a hole that enlarging can't. It's
+// none if a bore would save no more than enlarging does.
+pub fn Callout.borable_error(self, diameter: Diameter) -> Int? {
+  allowance = try @allowance()
+  highest_start = @max_diameter - @min_rework_range
+  longest_move = (highest_start - diameter - allowance) / 2
+  room = @allowed_error(highest_start) - allowance
+  if room < 0 or 2 * longest_move <= allowance { return none }
+  room + 2 * longest_move
+}
+
+// The move with the widest range, and in a tie the longest, for a hole that enlarging can't save.
+fn Callout.bore(self, diameter: Diameter, position_error: PositionError) -> Bore? {
+  allowance = try @allowance()
+  if position_error > try @borable_error(diameter) { return none }
+
+  // Each micrometer of move needs two more of diameter to take in the old hole, and two fewer of
+  // bonus. So the range is widest where those needs meet, or with no bonus, as soon as it passes.
+  full_move = position_error.ceil_div(2)
+  excess = position_error - @position_tolerance
+  best_move = if @earns_bonus {
+    min((@min_diameter + excess - diameter + 2) / 4, full_move)
+  } else {
+    (excess + allowance).ceil_div(2)
+  }
+
+  error_left = max(position_error - 2 * best_move, 0) + allowance
+  smallest = max(@smallest_passing(error_left), diameter + 2 * best_move + allowance)
+
+  // A longer move ties with it, so long as that diameter still takes in the old hole.
+  move = min((smallest - diameter - allowance) / 2, full_move)
+  Bore { move, min_diameter: smallest, max_diameter: @max_diameter }
+}
+
+// The smallest diameter that passes with this position error, if any does.
+fn Callout.smallest_passing(self, position_error: PositionError) -> Int {
+  @min_diameter + max(position_error - @position_tolerance, 0)
 }
 
 fn Callout.finding(self, diameter: Diameter, position_error: PositionError) -> Finding {
   if diameter > @max_diameter { return :oversized }
-  if position_error > @savable_error(diameter) { return :out_of_position }
+  if position_error > @centered_error(diameter) {
+    return :bore(@bore(diameter, position_error) else return :out_of_position)
+  }
 
-  bonus_needed = max(position_error - @position_tolerance, 0)
-  smallest_passing = @min_diameter + bonus_needed
+  smallest_passing = @smallest_passing(position_error)
   if diameter >= smallest_passing { return :pass }
   :enlarge(Rework { min_diameter: smallest_passing, max_diameter: @max_diameter })
 }

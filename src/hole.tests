@@ -61,3 +61,83 @@ test "an undersized hole that needs no bonus has the whole range" {
   expect judge(callout, 7990, 200).finding == enlarge_to(8000)
   expect judge(callout, 7990, 201).finding == :out_of_position
 }
+
+const borable = Callout { ..with_bonus, boring_accuracy: 4 }
+
+fn bore_to(move: Size, min_diameter: Diameter) -> Finding {
+  :bore(Bore { move, min_diameter, max_diameter: 8100 })
+}
+
+test "a hole is bored off center only if its callout permits, and it would otherwise be lost" {
+  expect judge(borable, 8020, 320).finding == bore_to(25, 8080)
+  expect judge(Callout { ..borable, boring_accuracy: 0 }, 8020, 320).finding == bore_to(25, 8072)
+  expect judge(with_bonus, 8020, 320).finding == :out_of_position
+  expect judge(borable, 8020, 220).finding == :pass
+  expect judge(borable, 8020, 300).finding == enlarge_to(8100)
+  expect judge(borable, 8101, 320).finding == :oversized
+}
+
+test "of two moves with the same range, the longer is taken" {
+  expect judge(borable, 8020, 322).finding == bore_to(26, 8082)
+}
+
+test "a bore takes in the old hole without passing the largest size" {
+  expect judge(borable, 8020, 360).finding == bore_to(35, 8100)
+  expect judge(borable, 8020, 361).finding == :out_of_position
+}
+
+test "a bore's range is as wide as its callout asks" {
+  callout = Callout { ..borable, min_rework_range: 20 }
+  expect judge(callout, 8020, 300).finding == bore_to(20, 8070)
+  expect judge(callout, 8020, 320).finding == bore_to(25, 8080)
+  expect judge(Callout { ..borable, min_rework_range: 21 }, 8020, 320).finding == :out_of_position
+}
+
+test "with no bonus, a bore has to land within the tolerance itself" {
+  callout = Callout { ..borable, earns_bonus: false }
+  expect judge(callout, 8020, 240).finding == bore_to(25, 8080)
+  expect judge(callout, 5000, 1000).finding == bore_to(500, 8000)
+  expect judge(Callout { ..callout, position_tolerance: 10 }, 5000, 1000).finding
+    == bore_to(500, 8000)
+  expect judge(Callout { ..callout, position_tolerance: 9 }, 5000, 1000).finding == :out_of_position
+}
+
+// The rule in NOTES.md, by trying every move and every diameter.
+fn finding_by_trial(callout: Callout, accuracy: Int, diameter: Diameter, error: Size) -> Finding {
+  var finding = judge(callout, diameter, error).finding, widest = callout.min_rework_range
+  if finding != :out_of_position { return finding }
+
+  allowance = 2 * (accuracy + 1)
+  for move in 1..=(error + 1) / 2 {
+    error_left = max(error - 2 * move, 0) + allowance
+    sizes = List.filled_by(callout.max_diameter, i => i + 1).filter(size => {
+      size >= diameter + 2 * move + allowance and judge(callout, size, error_left).finding == :pass
+    })
+
+    (low, high) = (sizes.first() else continue, sizes.last() else continue)
+    if high - low >= widest {
+      widest = high - low
+      finding = :bore(Bore { move, min_diameter: low, max_diameter: high })
+    }
+  }
+
+  finding
+}
+
+test "the bore is the one that trying every move finds" {
+  callout = Callout {
+    min_diameter: 20,
+    max_diameter: 33,
+    position_tolerance: each(0, 3, 4, 9),
+    earns_bonus: each(true, false),
+    min_rework_range: each(0, 1, 6, 13),
+  }
+
+  accuracy = each(0, 1, 3)
+  for diameter in 1..=34 {
+    for error in 0..=55 {
+      expect judge(Callout { ..callout, boring_accuracy: accuracy }, diameter, error).finding
+        == finding_by_trial(callout, accuracy, diameter, error)
+    }
+  }
+}

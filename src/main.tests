@@ -298,3 +298,77 @@ test "a damaged file gets a verdict or a refusal, and never a crash" (position: 
     expect outcome.stdout.is_empty() == (outcome.exit_code == 2)
   })
 }
+
+// The ring, fixed on its datums, where a bore lands within `accuracy` of its aim.
+fn boring_drawing(accuracy: Int = 4) -> Text {
+  ring_drawing
+    .replace(`"max_rotation_degrees": 1`, `"max_rotation_degrees": 0`)
+    .replace("true", `true, "boring_accuracy": ` + "{accuracy}")
+}
+
+fn with_h1(x: Int, y: Int, diameter: Int = 8020) -> Text {
+  ring_part.replace(
+    `"x": 400000, "y": 0, "diameter": 8020`,
+    "\"x\": {x}, \"y\": {y}, \"diameter\": {diameter}",
+  )
+}
+
+test "a rework with a bore has its own heading, and gives the hole as measured" with scenarios {
+  expected = """
+    REWORK: cut the marked holes, off center where shown
+    Least margins, in micrometers: size 20, position -100
+    Rotation, in degrees: 0.000000 to the datums, then 0.000000 to fit the pattern
+
+    hole  diameter  above min  below max  position  bonus  margin  finding
+    H1        8020         20         80       320     20    -100  bore 25 off center to 8080..8100
+    H2        8020         20         80         0     20     220  pass
+    H3        8020         20         80         0     20     220  pass
+    H4        8020         20         80         0     20     220  pass
+
+    """
+
+  with_tool(() => {
+    expect run_on(boring_drawing(), with_h1(400160, 0))
+      == CommandResult { exit_code: 3, stdout: expected }
+  })
+}
+
+test "a rework that needs no bore reads as it would if none were permitted" with scenarios {
+  fixed = boring_drawing().replace(`, "boring_accuracy": 4`, "")
+  with_tool(() => {
+    outcome = run_on(boring_drawing(), with_h1(400150, 0))
+    expect outcome.stdout.starts_with("REWORK: enlarge the marked holes about their present")
+    expect outcome.stdout.contains("enlarge to 8100..8100\n")
+    expect outcome == run_on(fixed, with_h1(400150, 0))
+  })
+}
+
+test "a hole keeps its center unless its own callout gives a boring accuracy" with scenarios {
+  own = `"H1", "callout": { "min_diameter": 8000, "max_diameter": 8100, `
+    + `"position_tolerance": 200, "earns_bonus": true }`
+  fixed = boring_drawing().replace(`, "boring_accuracy": 4`, "")
+  with_tool(() => {
+    held = run_on(each(fixed, boring_drawing().replace(`"H1"`, own)), with_h1(400160, 0))
+    expect held.exit_code == 4 and held.stdout.contains("-100  out of position\n")
+
+    permitted = fixed.replace(`"H1"`, own.replace("true", `true, "boring_accuracy": 0`))
+    expect run_on(permitted, with_h1(400160, 0)).stdout.contains("25 off center to 8072..8100\n")
+  })
+}
+
+test "a boring accuracy is from 0 to 10 m" with scenarios {
+  with_tool(() => {
+    expect run_on(boring_drawing(0), with_h1(400160, 0)).exit_code == 3
+    expect run_on(boring_drawing(10_000_000), with_h1(400160, 0)).exit_code == 4
+    expect run_on(boring_drawing(each(-1, 10_000_001)), with_h1(400160, 0))
+      == refusal(`drawing: "callout.boring_accuracy": must be 0 to 10000000`)
+  })
+}
+
+test "a hole that's beyond a bore's reach has its best margin as measured" with scenarios {
+  with_tool(() => {
+    held = run_on(boring_drawing(), with_h1(400180, 5))
+    expect held.exit_code == 4 and held.stdout.contains("-141  out of position\n")
+    expect held.stdout.contains("at any permitted rotation, in micrometers: -141\n")
+  })
+}

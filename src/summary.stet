@@ -2,16 +2,19 @@
 import acceptance { Finding, HoleReport, Report, Verdict }
 import unicode
 
-table headline(verdict: Verdict) -> Str {
-  :accept             => "ACCEPT"
-  :rework             => "REWORK: enlarge the marked holes about their present centers"
-  :engineering_review => "ENGINEERING REVIEW: enlarging can't save this part, so cut nothing yet"
+table headline(verdict: Verdict, has_bore: Bool) -> Str {
+  :accept             | _     => "ACCEPT"
+  :rework             | false => "REWORK: enlarge the marked holes about their present centers"
+  :rework             | true  => "REWORK: cut the marked holes, off center where shown"
+  :engineering_review | _     =>
+    "ENGINEERING REVIEW: enlarging can't save this part, so cut nothing yet"
 }
 
 fn describe(finding: Finding) -> Text {
   match finding {
     :pass => "pass"
     :enlarge(rework) => "enlarge to {rework.min_diameter}..{rework.max_diameter}"
+    :bore(bore) => "bore {bore.move} off center to {bore.min_diameter}..{bore.max_diameter}"
     :oversized => "oversized"
     :out_of_position => "out of position"
   }
@@ -46,8 +49,9 @@ pub fn write(report: Report) -> Text {
     margins.add("\nBest position margin at any permitted rotation, in micrometers: {best}")
   }
 
+  has_bore = report.holes.any(each => each.judgment.finding is :bore(_))
   """
-    {headline(report.verdict)}
+    {headline(report.verdict, has_bore)}
     {margins}
     Rotation, in degrees: {to_datums} to the datums, then {to_best_fit} to fit the pattern
 
