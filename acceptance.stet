@@ -28,12 +28,23 @@ pub type Judgment = hole.Judgment
 pub type Finding = hole.Finding
 pub type Rework = hole.Rework
 pub type Bore = hole.Bore
+pub type Aim = alignment.Aim
 pub type PositionError = hole.PositionError
 pub type Mismatch = part.Mismatch
 
 pub type Verdict = accept | rework | engineering_review
 
-pub data HoleReport { id: HoleId, judgment: Judgment }
+pub data HoleReport {
+  id: HoleId,
+
+  // Only a hole that's to be bored off center has these. The first is in the measuring machine's
+  // coordinates. The second is in the drawing's, with the part aligned by its center and clocking
+  // feature alone, so it's left out if the drawing has no clocking feature.
+  bore_as_measured: Aim? = none,
+  bore_on_datums: Aim? = none,
+
+  judgment: Judgment,
+}
 
 pub data Report {
   verdict: Verdict,
@@ -66,11 +77,22 @@ fn least_margin(holes: [HoleReport], margin: fn(Judgment) -> Int) -> Int {
   holes.map(each => margin(each.judgment)).min() else panic("a drawing has at least one hole")
 }
 
-fn judge_holes(pairs: [part.Pair], shared: Alignment) -> List<HoleReport> {
-  pairs.map(pair => {
-    error = shared.position_error(pair.true_position, pair.measured_position)
-    HoleReport { id: pair.id, judgment: hole.judge(pair.callout, pair.diameter, error) }
-  })
+fn report_on(pair: part.Pair, shared: Alignment, has_clocking: Bool) -> HoleReport {
+  (wanted, actual) = (pair.true_position, pair.measured_position)
+  judgment = hole.judge(pair.callout, pair.diameter, shared.position_error(wanted, actual))
+  var reported = HoleReport { id: pair.id, judgment }
+  if judgment.finding is :bore(bore) {
+    reported.bore_as_measured = shared.aim_as_measured(wanted, actual, bore.move)
+    if has_clocking {
+      reported.bore_on_datums = shared.aim_on_datums(wanted, actual, bore.move)
+    }
+  }
+
+  reported
+}
+
+fn judge_holes(pairs: [part.Pair], shared: Alignment, has_clocking: Bool) -> List<HoleReport> {
+  pairs.map(pair => report_on(pair, shared, has_clocking))
 }
 
 spec fn is_least(least: Int, margins: [Int]) -> Bool {
@@ -218,7 +240,8 @@ pub fn inspect(drawing: Drawing, measurements: Measurements) -> Report fails Mis
   on_datums = alignment.to_datums(drawing.datums, measurements.datums)
   pattern_rotation_degrees = best_fit.rotation(on_datums, pairs, drawing.max_rotation_degrees)
   shared = Alignment { ..on_datums, pattern_rotation_degrees }
-  holes = judge_holes(pairs, shared)
+  has_clocking = drawing.datums.clocking is not none
+  holes = judge_holes(pairs, shared, has_clocking)
   verdict = verdict_on(holes)
   position_margin = least_margin(holes, each => each.position_margin)
 
@@ -226,7 +249,8 @@ pub fn inspect(drawing: Drawing, measurements: Measurements) -> Report fails Mis
   if verdict == :engineering_review {
     degrees = best_fit.closest_rotation(on_datums, pairs, drawing.max_rotation_degrees)
     closest = Alignment { ..on_datums, pattern_rotation_degrees: degrees }
-    closest_margin = least_margin(judge_holes(pairs, closest), each => each.position_margin)
+    closest_margin =
+      least_margin(judge_holes(pairs, closest, has_clocking), each => each.position_margin)
 
     // The search forgives less rounding than a judgment does, so the rotation shown may beat it.
     best_position_margin = max(position_margin, closest_margin)

@@ -18,7 +18,15 @@ pub data Alignment {
   pattern_rotation_degrees: F64,  // This is the further turn that the drawing may permit.
 }
 
+// Where to aim a bore. Unlike a Point, it can lie beyond the limit on what a file may give.
+pub data Aim { x: Int, y: Int }
+
 fn offset(from: Point, to: Point) -> Vec2<F64> { vec2(F64(to.x - from.x), F64(to.y - from.y)) }
+
+fn turned(vector: Vec2<F64>, degrees: F64) -> Vec2<F64> {
+  angle = degrees.to_radians()
+  vector.rotate(vec2(angle.cos(), angle.sin()))
+}
 
 // The angle that turns one direction into another, from -180 to 180.
 fn degrees_between(from: Vec2<F64>, to: Vec2<F64>) -> F64 {
@@ -51,8 +59,8 @@ fn Alignment.overlay(
   true_position: Point,
   measured_position: Point,
 ) -> (Vec2<F64>, Vec2<F64>) {
-  angle = (@datum_rotation_degrees + @pattern_rotation_degrees).to_radians()
-  actual = offset(@measured_center, measured_position).rotate(vec2(angle.cos(), angle.sin()))
+  degrees = @datum_rotation_degrees + @pattern_rotation_degrees
+  actual = turned(offset(@measured_center, measured_position), degrees)
   (offset(@drawn_center, true_position), actual)
 }
 
@@ -65,6 +73,45 @@ pub fn Alignment.position_error(
   error = 2.0 * (actual - wanted).length()
   (error - rounding_allowance).ceil().to_int(0, 1 << 32)
     else panic("an alignment's angles are finite")
+}
+
+// The point that's `move` from a hole's center toward its true position, and never past it, in the
+// same terms as `overlay`.
+fn Alignment.aim(self, true_position: Point, measured_position: Point, move: Size) -> Vec2<F64> {
+  (wanted, actual) = @overlay(true_position, measured_position)
+  distance = (wanted - actual).length()
+  if F64(move) >= distance { wanted } else { actual.mix(wanted, F64(move) / distance) }
+}
+
+fn nearest_aim(center: Point, from_center: Vec2<F64>) -> Aim {
+  Aim { x: center.x + nearest_whole(from_center.x), y: center.y + nearest_whole(from_center.y) }
+}
+
+fn nearest_whole(length: F64) -> Int {
+  length.round().to_int(-(1 << 32), 1 << 32) else panic("an alignment's angles are finite")
+}
+
+// A bore's aim, in the measuring machine's coordinates.
+pub fn Alignment.aim_as_measured(
+  self,
+  true_position: Point,
+  measured_position: Point,
+  move: Size,
+) -> Aim {
+  degrees = @datum_rotation_degrees + @pattern_rotation_degrees
+  nearest_aim(@measured_center, turned(@aim(true_position, measured_position, move), -degrees))
+}
+
+// The same aim in the drawing's coordinates. A machinist sets the part up by its datums alone, so
+// this undoes the pattern's further turn.
+pub fn Alignment.aim_on_datums(
+  self,
+  true_position: Point,
+  measured_position: Point,
+  move: Size,
+) -> Aim {
+  aim = @aim(true_position, measured_position, move)
+  nearest_aim(@drawn_center, turned(aim, -@pattern_rotation_degrees))
 }
 
 // The further turns, in degrees, after which a hole's position error is at most `allowed_error`.

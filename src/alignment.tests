@@ -89,3 +89,31 @@ test "a hole fits at both ends of its arc, and not just beyond them" (seed: u32)
     expect turned.position_error(at(x, y), measured_position) == error
   }
 }
+
+test "an aim stops at the true position" {
+  alignment = to_datums(clocked_on_x, clocked_on_x)
+  expect alignment.aim_as_measured(at(500, 0), at(503, 4), 4) == Aim { x: 501, y: 1 }
+
+  // The hole is 4.24 away, and a full move of 5 would end at (499.46, -0.54).
+  expect alignment.aim_as_measured(at(500, 0), at(503, 3), 5) == Aim { x: 500, y: 0 }
+}
+
+test "an aim follows the pattern's turn, and is given without it" {
+  on_datums = to_datums(
+    Datums { center: at(7, -9), clocking: at(1007, -9) },
+    Datums { center: at(70, 30), clocking: at(70, 1030) },
+  )
+
+  // The part lies a quarter turn around, and its pattern is another quarter turn ahead.
+  shared = Alignment { ..on_datums, pattern_rotation_degrees: -90.0 }
+  (wanted, actual) = (at(7 + 500, -9), at(70 - 560, 30 - 80))
+  expect shared.aim_as_measured(wanted, actual, 25) == Aim { x: 70 - 545, y: 30 - 60 }
+  expect shared.aim_on_datums(wanted, actual, 25) == Aim { x: 7 - 60, y: -9 + 545 }
+}
+
+test "an aim may lie beyond the largest coordinate" {
+  far = 10_000_000
+  alignment = to_datums(clocked_on_x, Datums { center: at(300, 0), clocking: at(1300, 0) })
+  expect alignment.aim_as_measured(at(far, 0), at(far, 0), 200) == Aim { x: far + 200, y: 0 }
+  expect alignment.aim_on_datums(at(-far, 0), at(-far, 0), 200) == Aim { x: -far - 100, y: 0 }
+}

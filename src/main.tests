@@ -325,6 +325,8 @@ test "a rework with a bore has its own heading, and gives the hole as measured" 
     H3        8020         20         80         0     20     220  pass
     H4        8020         20         80         0     20     220  pass
 
+    Bore H1 at (400135, 0) as measured, or (400135, 0) on the datums
+
     """
 
   with_tool(() => {
@@ -370,5 +372,124 @@ test "a hole that's beyond a bore's reach has its best margin as measured" with 
     held = run_on(boring_drawing(), with_h1(400180, 5))
     expect held.exit_code == 4 and held.stdout.contains("-141  out of position\n")
     expect held.stdout.contains("at any permitted rotation, in micrometers: -141\n")
+  })
+}
+
+// Checks that the part goes to rework, with this finding and this last line.
+fn expect_bore(outcome: CommandResult, finding: Str, last_line: Str) {
+  expect outcome.exit_code == 3
+  expect outcome.stdout.contains("  {finding}\n") and outcome.stdout.ends_with("\n\n{last_line}\n")
+}
+
+test "a bore is aimed straight toward the true position" with scenarios {
+  (written, changed, x, y, diameter, finding, aim) = each(
+    ("true", "true", 400161, 0, 8020, "26 off center to 8082..8100", "(400135, 0)"),
+    ("true", "true", 400180, 0, 8020, "35 off center to 8100..8100", "(400145, 0)"),
+    ("true", "true", 399904, 128, 8020, "25 off center to 8080..8100", "(399919, 108)"),
+    (
+      "true",
+      `true, "min_rework_range": 20`,
+      400150,
+      0,
+      8020,
+      "20 off center to 8070..8100",
+      "(400130, 0)",
+    ),
+    ("true", "false", 400120, 0, 8020, "25 off center to 8080..8100", "(400095, 0)"),
+    ("true", "false", 400300, 400, 5000, "500 off center to 8000..8100", "(400000, 0)"),
+  )
+
+  with_tool(
+    () => expect_bore(
+      run_on(boring_drawing().replace(written, changed), with_h1(x, y, diameter)),
+      "bore {finding}",
+      "Bore H1 at {aim} as measured, or {aim} on the datums",
+    )
+  )
+}
+
+const turned_part = """
+  \{
+    "datums": \{
+      "center": \{ "x": 500000, "y": 600000 }, "clocking": \{ "x": 120000, "y": 600000 }
+    },
+    "holes": [
+      \{ "id": "H1", "x": 500000, "y": 1000160, "diameter": 8020 },
+      \{ "id": "H2", "x": 100000, "y": 600000, "diameter": 8020 },
+      \{ "id": "H3", "x": 500000, "y": 200000, "diameter": 8020 },
+      \{ "id": "H4", "x": 900000, "y": 600000, "diameter": 8020 }
+    ]
+  }
+  """
+
+test "a bore's aim is given as the part lay, and on its datums" with scenarios {
+  with_tool(() => {
+    expect_bore(
+      run_on(boring_drawing(), turned_part),
+      "bore 25 off center to 8080..8100",
+      "Bore H1 at (500000, 1000135) as measured, or (400135, 0) on the datums",
+    )
+
+    printed = run_command("--json drawing part").stdout
+    expect printed.contains(
+      `{"id":"H1","bore_as_measured":{"x":500000,"y":1000135},"bore_on_datums":{"x":400135,"y":0},`
+        + `"judgment":{"finding":{"type":"bore","move":25,"min_diameter":8080,"max_diameter":8100},`
+    )
+    expect printed.count("bore_") == 2
+  })
+}
+
+test "a drawing with no clocking feature gets no aim on the datums" with scenarios {
+  unclocked = boring_drawing()
+    .replace(`, "clocking": { "x": 0, "y": 380000 }`, "")
+    .replace(`"max_rotation_degrees": 0`, `"max_rotation_degrees": 180`)
+
+  with_tool(() => {
+    expect_bore(
+      run_on(unclocked, with_h1(400160, 0)),
+      "bore 25 off center to 8080..8100",
+      "Bore H1 at (400135, 0) as measured",
+    )
+
+    printed = run_command("--json drawing part").stdout
+    expect printed.contains("bore_as_measured") and not printed.contains("bore_on_datums")
+  })
+}
+
+test "bores are listed in the drawing's order, one to a line, whatever their ids" with scenarios {
+  measured = with_h1(400160, 0)
+    .replace(`"y": -400000`, `"y": -400160`)
+    .replace(`"H1"`, `"H4\nA"`)
+    .replace(`"H4"`, `"H1"`)
+  reordered = boring_drawing()
+    .replace(`"H1", "x": 400000, "y": 0`, `"H1", "x": 0, "y": -400000`)
+    .replace(`"H4", "x": 0, "y": -400000`, `"H4\nA", "x": 400000, "y": 0`)
+
+  with_tool(() => {
+    expect run_on(reordered, measured).stdout.ends_with(
+      "\n\nBore H1 at (0, -400135) as measured, or (0, -400135) on the datums\n"
+        + "Bore H4\u{FFFD}A at (400135, 0) as measured, or (400135, 0) on the datums\n"
+    )
+  })
+}
+
+test "a report for review keeps its heading, and shows its bores" with scenarios {
+  oversized_h2 =
+    with_h1(400160, 0).replace(`"y": 400000, "diameter": 8020`, `"y": 400000, "diameter": 8101`)
+
+  with_tool(() => {
+    held = run_on(boring_drawing(), oversized_h2)
+    expect held.exit_code == 4
+    expect held.stdout.starts_with(
+      "ENGINEERING REVIEW: enlarging can't save this part, so cut nothing yet\n"
+    )
+    expect held.stdout.contains("-100  bore 25 off center to 8080..8100\n")
+    expect held.stdout.ends_with(
+      "\n\nBore H1 at (400135, 0) as measured, or (400135, 0) on the datums\n"
+    )
+
+    oversized_h1 = run_on(boring_drawing(), with_h1(400160, 0, 8101))
+    expect oversized_h1.exit_code == 4 and oversized_h1.stdout.contains("-20  oversized\n")
+    expect not oversized_h1.stdout.lower_ascii().contains("bore")
   })
 }

@@ -34,6 +34,13 @@ fn row(reported: HoleReport) -> List<Text> {
   ]
 }
 
+fn bore_line(reported: HoleReport) -> Text? {
+  measured = try reported.bore_as_measured
+  line = "Bore {reported.id} at ({measured.x}, {measured.y}) as measured"
+  on_datums = reported.bore_on_datums else return line
+  "{line}, or ({on_datums.x}, {on_datums.y}) on the datums"
+}
+
 pub fn write(report: Report) -> Text {
   var rows: List<List<Text>> = [
     ["hole", "diameter", "above min", "below max", "position", "bonus", "margin", "finding"],
@@ -49,12 +56,16 @@ pub fn write(report: Report) -> Text {
     margins.add("\nBest position margin at any permitted rotation, in micrometers: {best}")
   }
 
-  has_bore = report.holes.any(each => each.judgment.finding is :bore(_))
+  // These are a table of one column, so that an id is shown as it is above, and can't break a line.
+  bores: List<List<Text>> = report.holes.filter_map(each => [try bore_line(each)])
+  has_bore = not bores.is_empty()
+  aims = if has_bore { "\n" + unicode.format_table(bores, [:left]) } else { "" }
+
   """
     {headline(report.verdict, has_bore)}
     {margins}
     Rotation, in degrees: {to_datums} to the datums, then {to_best_fit} to fit the pattern
 
-    {holes}
+    {holes}{aims}
     """
 }
