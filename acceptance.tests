@@ -29,6 +29,7 @@ fn inspect_ring(
   max_rotation_degrees: RotationLimit,
   made: [Made],
   min_rework_range: Tolerance = 0,
+  boring_accuracy: Tolerance? = none,
 ) -> Report {
   var drawn = List<DrawnHole>(), measured = List<MeasuredHole>()
   for i, Made { diameter, outward, ahead } in made {
@@ -40,7 +41,7 @@ fn inspect_ring(
   }
 
   datums = Datums { center: Point { x: 0, y: 0 }, clocking: Point { x: 300_000, y: 0 } }
-  callout = Callout { ..bolt_hole, min_rework_range }
+  callout = Callout { ..bolt_hole, min_rework_range, boring_accuracy }
   drawing = Drawing { datums, max_rotation_degrees, callout, holes: drawn }
   inspect(drawing, Measurements { datums, holes: measured })
 }
@@ -210,6 +211,45 @@ test "with a least rework range, it counts at that much less" {
 test "a hole of exactly the smallest size is left uncut, if a turn can pass it" {
   report = inspect_ring(1.0, [Made { diameter: 8000, ahead: 200 }, good, good, good])
   expect (report.verdict, report.position_margin) == (:accept, 9)
+}
+
+fn bore_to(move: Size, min_diameter: Int) -> Finding {
+  :bore(Bore { move, min_diameter, max_diameter: 8100 })
+}
+
+test "a bore is aimed at the turned pattern, and its aim on the datums leaves that turn out" {
+  ahead = Made { ahead: 100 }
+  pilot = Made { diameter: 5000, outward: 499, ahead: 100 }
+  report = inspect_ring(1.0, [pilot, ahead, ahead, ahead], boring_accuracy: 4)
+  expect report.findings() == [bore_to(500, 8000), :pass, :pass, :pass]
+  expect report.holes[0].bore_as_measured == Aim { x: 400_000, y: 100 }
+  expect report.holes[0].bore_on_datums == Aim { x: 400_000, y: 100 }
+}
+
+test "a hole keeps its center if that cuts no more holes, and is bored if that cuts fewer" {
+  made = [Made { ahead: 259 }, good, good, good]
+  expect inspect_ring(1.0, made, boring_accuracy: 4).findings()
+    == [enlarge_to(8100), :pass, :pass, :pass]
+
+  // Errors of just over 309 and 209 leave the same margin, against the 320 and 220 that are
+  // allowed.
+  report = inspect_ring(1.0, made, min_rework_range: 20, boring_accuracy: 4)
+  expect report.findings() == [bore_to(23, 8076), :pass, :pass, :pass]
+  expect report.errors() == [310, 210, 210, 210]
+}
+
+test "every other hole is bored, however many there are, to leave one uncut" {
+  var made = List.filled(each(4, 200, 1000), Made { diameter: 7000, ahead: 500 })
+  made[0] = good
+  findings = inspect_ring(1.0, made, boring_accuracy: 4).findings()
+  expect findings[0] == :pass and findings[1..].all(finding => finding is :bore(_))
+}
+
+test "every hole is bored, however many there are, when that's what it takes to save the part" {
+  var made = List.filled(each(4, 200, 1000), good)
+  made[0] = Made { ahead: 350 }
+  expect inspect_ring(1.0, made).verdict == :engineering_review
+  expect inspect_ring(1.0, made, boring_accuracy: 4).findings().all(finding => finding is :bore(_))
 }
 
 test "a stray hole doesn't drag the others out of position" {

@@ -7,8 +7,9 @@ pub data Arc { middle: F64, half_width: F64 }
 
 pub data WeightedArc { arc: Arc, weight: Size }
 
-// An angle, and the total weight of the arcs that include it.
-pub data Overlap { angle: F64, weight: Int }
+// An angle, and the total weight of the arcs that include it. With a few million holes, that total
+// is too large for an Int.
+pub data Overlap { angle: F64, weight: i128 }
 
 // Where an arc starts or ends, and what that does to the total weight.
 data Edge { angle: F64, change: Int }
@@ -56,7 +57,7 @@ pub fn heaviest_overlap(arcs: [WeightedArc], limit: RotationLimit) -> Overlap {
   claim -limit <= result.angle <= limit
 
   edges = edges_of(arcs)
-  var best = Overlap { angle: 0.0, weight: 0 }, weight = 0
+  var best = Overlap { angle: 0.0, weight: 0 }, weight: i128 = 0
   for i in 1..edges.size {
     weight += edges[i - 1].change
     angle = pick_angle(edges[i - 1].angle, edges[i].angle, limit) else continue

@@ -23,6 +23,11 @@ test "arcs overlap across 180 degrees, and the whole circle counts once" {
   expect overlap == Overlap { angle: -179.0, weight: 3 }
 }
 
+test "a total that's too large for an Int is still exact" {
+  arcs = List.filled(1000, arc(0.0, 90.0, 1 << 56)) + [arc(40.0, 1.0)]
+  expect heaviest_overlap(arcs, 180.0) == Overlap { angle: 40.0, weight: (i128(1000) << 56) + 1 }
+}
+
 // With everything a multiple of 15 degrees, arcs often touch each other and the limit.
 type Middle = Int where -12 <= it <= 12
 type Reach = Int where 0 <= it <= 12

@@ -1,8 +1,9 @@
 // Chooses the one rotation at which a whole pattern is judged. In order of importance, it wants:
 // 1. the fewest holes that rework couldn't bring into position
-// 2. the fewest holes to enlarge
-// 3. the most position margin on the tightest hole, taking one that's enlarged at its largest size
-//    less its `min_rework_range`
+// 2. the fewest holes to cut, in either way
+// 3. the fewest holes to bore off center
+// 4. the most position margin on the tightest hole, taking one that's enlarged at its largest size
+//    less its `min_rework_range`, and one that's bored by how much more error a bore could save
 //
 // For a part that goes to review, it also finds the rotation that's closest to passing every hole.
 //
@@ -29,23 +30,35 @@ fn goals_for(pairs: [Pair]) -> List<Goal> {
     weight_met(result, errors) == score(pairs, pairs.size, errors)
   }
 
+  // Leaving one hole uncut outweighs keeping every center, and saving one outweighs all of both.
+  center_weight = 1
+  uncut_weight = pairs.size + 1
+  saved_weight = uncut_weight * uncut_weight
+
   var goals = List<Goal>()
   for at, Pair { callout, true_position, measured_position, diameter, .. } in pairs {
     invariant every errors: Errors {
       weight_met(goals, errors) == score(pairs[..at], pairs.size, errors)
     }
 
-    // Saving one hole outweighs leaving all of the others uncut.
-    can_be_saved = Goal {
+    centered = Goal {
       true_position,
       measured_position,
       allowed_error: callout.centered_error(diameter),
-      weight: pairs.size + 1,
+      weight: center_weight,
     }
 
-    goals.push(can_be_saved)
+    if callout.borable_error(diameter) is some(allowed_error) {
+      goals.push(Goal { ..centered, allowed_error, weight: saved_weight })
+      goals.push(centered)
+    } else {
+      // This hole is saved just when it keeps its center, so one arc does for both.
+      goals.push(Goal { ..centered, weight: saved_weight + center_weight })
+    }
+
     if diameter >= callout.min_diameter {
-      goals.push(Goal { ..can_be_saved, allowed_error: callout.allowed_error(diameter), weight: 1 })
+      allowed_error = callout.allowed_error(diameter)
+      goals.push(Goal { ..centered, allowed_error, weight: uncut_weight })
     }
   }
 
@@ -107,7 +120,7 @@ pub fn rotation(start: Alignment, pairs: [Pair], limit: RotationLimit) -> F64 {
   widen_margin(start, goals, limit, 0, best)
 }
 
-// The turn from `start` that leaves the highest least position margin, with no hole enlarged.
+// The turn from `start` that leaves the highest least position margin, with no hole cut.
 pub fn closest_rotation(start: Alignment, pairs: [Pair], limit: RotationLimit) -> F64 {
   claim -limit <= result <= limit
 

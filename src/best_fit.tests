@@ -3,7 +3,7 @@ import math { tau }
 import random
 import ./hole { Callout }
 import ../acceptance { Report, Verdict, inspect }
-import ./part { Datums, Drawing, DrawnHole, MeasuredHole, Measurements }
+import ./part { Coordinate, Datums, Drawing, DrawnHole, MeasuredHole, Measurements }
 
 data Hole { callout: Callout, wanted: Point, actual: Point, diameter: Int }
 data Sample { drawing: Drawing, measurements: Measurements }
@@ -171,10 +171,37 @@ fn Sample.with_rework_ranges(take self, seed: u32) -> Sample {
   made
 }
 
-// Runs the test on the part as it is, and again with least rework ranges.
+// The same part, where most callouts permit boring off center. So that there's use for that, about
+// one hole has a tighter tolerance, and is smaller.
+fn Sample.with_boring(take self, seed: u32) -> Sample {
+  var rng = random.new(seed +% 1), made = self
+  for i in 0..made.drawing.holes.size {
+    var callout = made.callout_of(i)
+    if rng.chance(0.8) {
+      callout.boring_accuracy = rng.between(0, (callout.max_diameter - callout.min_diameter) / 10)
+    }
+
+    if rng.below(made.drawing.holes.size) == 0 {
+      callout.position_tolerance = rng.between(0, callout.position_tolerance)
+      pilot = rng.between(1, callout.min_diameter)
+      made.measurements.holes[i].diameter = [pilot, callout.min_diameter][rng.below(2)]
+    }
+
+    made.drawing.holes[i].callout = callout
+  }
+
+  made
+}
+
+fn Sample.callout_of(self, i: Int) -> Callout {
+  @drawing.holes[i].callout else panic("every sample hole has its own callout")
+}
+
+// Runs the test on the part with and without least rework ranges, and with and without boring.
 fn either_way(make: fn(u32) -> Sample, seed: u32) -> Sample {
-  made = make(seed)
-  if each(false, true) { made.with_rework_ranges(seed) } else { made }
+  plain = make(seed)
+  made = if each(false, true) { plain.with_rework_ranges(seed) } else { plain }
+  if each(false, true) { made.with_boring(seed) } else { made }
 }
 
 // A point's distance from the center, and its angle from the clocking feature.
@@ -202,14 +229,15 @@ data Outcome { lost: Int = 0, cut: Int = 0, margin: F64 = 1e9 }
 fn Sample.outcome_at(self, degrees: F64) -> Outcome {
   var outcome = Outcome {}
   for i, error in @errors_at(degrees) {
-    callout = @drawing.holes[i].callout else panic("every sample hole has its own callout")
+    callout = @callout_of(i)
     diameter = @measurements.holes[i].diameter
     room = F64(callout.position_tolerance) - error + 1e-9
     margin_now = room + if callout.earns_bonus { F64(diameter - 500) } else { 0.0 }
     margin_if_cut = room
       + if callout.earns_bonus { F64(20 - callout.min_rework_range) } else { 0.0 }
     is_bad = diameter < 500 or margin_now < 0.0
-    if diameter > 520 or (is_bad and margin_if_cut < 0.0) {
+    is_borable = can_bore(callout, diameter, whole((error - 1e-9).ceil()))
+    if diameter > 520 or (is_bad and margin_if_cut < 0.0 and not is_borable) {
       outcome.lost += 1
     } else if is_bad {
       outcome.cut += 1
@@ -226,17 +254,21 @@ fn Outcome.verdict(self) -> Verdict {
 }
 
 // How well a rotation meets NOTES.md's order of preference. The greater rank is the better one.
-type Rank = (Int, Int, Int)
+type Rank = (Int, Int, Int, Int)
 
 fn Sample.rank(self, errors: [Int]) -> Rank {
-  var lost = 0, cut = 0, tightest = Int.max_value(), worst_miss = 0
+  var lost = 0, cut = 0, bored = 0, tightest = Int.max_value(), worst_miss = 0
   for i, error in errors {
-    callout = @drawing.holes[i].callout else panic("every sample hole has its own callout")
+    callout = @callout_of(i)
     size = min(@measurements.holes[i].diameter, callout.max_diameter)
     is_undersized = size < callout.min_diameter
     if_cut = margin_at(callout, callout.max_diameter - callout.min_rework_range, error)
     margin = if is_undersized { if_cut } else { margin_at(callout, size, error) }
-    if margin < 0 and if_cut < 0 {
+    if margin < 0 and if_cut < 0 and can_bore(callout, size, error) {
+      cut += 1
+      bored += 1
+      tightest = min(tightest, spare_if_bored(callout, size, error))
+    } else if margin < 0 and if_cut < 0 {
       lost += 1
       worst_miss = max(worst_miss, -margin)
     } else if is_undersized or margin < 0 {
@@ -247,12 +279,30 @@ fn Sample.rank(self, errors: [Int]) -> Rank {
     }
   }
 
-  (-lost, -cut, if lost == errors.size { -worst_miss } else { tightest })
+  (-lost, -cut, -bored, if lost == errors.size { -worst_miss } else { tightest })
 }
 
 fn margin_at(callout: Callout, size: Int, error: Int) -> Int {
   bonus = if callout.earns_bonus { size - callout.min_diameter } else { 0 }
   callout.position_tolerance + bonus - error
+}
+
+// Tries the longest move that the narrowest range could take in, since a shorter one gains nothing.
+fn can_bore(callout: Callout, size: Int, error: Int) -> Bool {
+  allowance = 2 * ((callout.boring_accuracy else return false) + 1)
+  start = callout.max_diameter - callout.min_rework_range
+  move = min((error + 1) / 2, (start - size - allowance) / 2)
+  move >= 1 and margin_at(callout, start, max(error - 2 * move, 0) + allowance) >= 0
+}
+
+// How much more position error the hole could have, and still be saved.
+fn spare_if_bored(callout: Callout, size: Int, error: Int) -> Int {
+  var spare = 0
+  for bit in reverse 0..26 {
+    if can_bore(callout, size, error + spare + (1 << bit)) { spare += 1 << bit }
+  }
+
+  spare
 }
 
 fn Sample.rank_at(self, degrees: F64) -> Rank {
@@ -277,7 +327,7 @@ fn Sample.expect_best_rank(self, rivals: [F64]) {
 fn Sample.least_margin_at(self, degrees: F64) -> F64 {
   var least = F64.infinity()
   for i, error in @errors_at(degrees) {
-    callout = @drawing.holes[i].callout else panic("every sample hole has its own callout")
+    callout = @callout_of(i)
     size = @measurements.holes[i].diameter.clamp(callout.min_diameter, callout.max_diameter)
     least = min(least, F64(margin_at(callout, size, 0)) - error)
   }
@@ -371,6 +421,12 @@ test "a part is accepted after its rework, at either end of the suggested ranges
     if reported.judgment.finding is :enlarge(rework) {
       sizes = [rework.min_diameter, rework.max_diameter]
       made.measurements.holes[i].diameter = sizes[rng.below(2)]
+    } else if reported.judgment.finding is :bore(bore) {
+      // A file couldn't describe a hole that's bored beyond the largest coordinate.
+      aim = reported.bore_as_measured else panic("a bore has an aim")
+      (x, y) = (Coordinate.of(aim.x) else return, Coordinate.of(aim.y) else return)
+      diameter = [bore.min_diameter, bore.max_diameter][rng.below(2)]
+      made.measurements.holes[i] = MeasuredHole { id: reported.id, x, y, diameter }
     }
   }
 
@@ -403,4 +459,16 @@ test "the jumbles often have no hole in position, some of them, and all of them"
   expect counts.count(((placed, _)) => placed == 0) >= 100
   expect counts.count(((placed, size)) => 0 < placed < size) >= 100
   expect counts.count(((placed, size)) => placed == size) >= 30
+}
+
+test "with boring permitted, each kind of part often has a bore, and is often saved by it" {
+  kind = each(0..3)
+  reports = List.filled_by(400, i => {
+    seed = u32(i)
+    [sample(seed), casing(seed), jumble(seed)][kind].with_boring(seed).report()
+  })
+
+  bored = reports.filter(report => report.holes.any(each => each.judgment.finding is :bore(_)))
+  expect bored.size >= 30
+  expect bored.count(report => report.verdict == :rework) >= 10
 }
