@@ -1,8 +1,9 @@
 // Tests the search through `inspect`, on random parts, against a model that tries many rotations.
 import math { tau }
 import random
+import vectors { Vec2, vec2 }
 import ./hole { Callout }
-import ../acceptance { Report, Verdict, inspect }
+import ../acceptance { Aim, Report, Verdict, inspect }
 import ./part { Coordinate, Datums, Drawing, DrawnHole, MeasuredHole, Measurements }
 
 data Hole { callout: Callout, wanted: Point, actual: Point, diameter: Int }
@@ -431,6 +432,54 @@ test "a part is accepted after its rework, at either end of the suggested ranges
   }
 
   expect made.report().verdict == :accept
+}
+
+// Where a point lies when the part is turned this far from its datums, with the clocking feature on
+// the x axis.
+fn placed(datums: Datums, x: Int, y: Int, degrees: F64) -> Vec2<F64> {
+  (radius, angle) = seen_from(datums, x, y)
+  vec2((angle + degrees.to_radians()).cos(), (angle + degrees.to_radians()).sin()).scale(radius)
+}
+
+// Checks one of the aims for hole `i`, which is given in the coordinates of `datums`.
+fn Sample.expect_safe_aim(self, report: Report, i: Int, aim: Aim, datums: Datums) {
+  :bore(bore) = report.holes[i].judgment.finding else panic("only a bore has an aim")
+  (callout, drawn, measured) = (@callout_of(i), @drawing.holes[i], @measurements.holes[i])
+  accuracy = F64(callout.boring_accuracy else panic("only a callout permits a bore"))
+  degrees = report.alignment.pattern_rotation_degrees
+  wanted = placed(@drawing.datums, drawn.x, drawn.y, 0.0)
+  actual = placed(@measurements.datums, measured.x, measured.y, degrees)
+  aimed = placed(datums, aim.x, aim.y, degrees)
+
+  // The worst landings are straight away from the old hole, and from the true position. The
+  // smallest diameter is the worst for both.
+  expect 2.0 * ((aimed - actual).length() + accuracy) <= F64(bore.min_diameter - measured.diameter)
+  expect 2.0 * ((aimed - wanted).length() + accuracy)
+    <= F64(margin_at(callout, bore.min_diameter, 0))
+
+  // No whole coordinates are nearer to the exact aim.
+  toward = wanted - actual
+  exact = actual + toward.scale(min(F64(bore.move) / toward.length(), 1.0))
+  for (dx, dy) in [(1, 0), (-1, 0), (0, 1), (0, -1)] {
+    neighbor = placed(datums, aim.x + dx, aim.y + dy, degrees)
+    expect (aimed - exact).length() <= (neighbor - exact).length() + 1e-6
+  }
+}
+
+test "wherever a bore lands near either aim, it takes in the old hole, and passes" {
+  seed = u32(each(0..600))
+  made = each(sample(seed), casing(seed), jumble(seed)).with_boring(seed)
+  report = made.report()
+  for i, reported in report.holes {
+    is_bore = reported.judgment.finding is :bore(_)
+    for (aim, datums) in [
+      (reported.bore_as_measured, made.measurements.datums),
+      (reported.bore_on_datums, made.drawing.datums),
+    ] {
+      expect (aim is not none) == is_bore
+      made.expect_safe_aim(report, i, aim else continue, datums)
+    }
+  }
 }
 
 test "the order of the measurements doesn't matter" (seed: u32) {
