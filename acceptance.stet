@@ -77,11 +77,15 @@ fn least_margin(holes: [HoleReport], margin: fn(Judgment) -> Int) -> Int {
   holes.map(each => margin(each.judgment)).min() else panic("a drawing has at least one hole")
 }
 
+fn judge_pair(pair: part.Pair, shared: Alignment) -> Judgment {
+  error = shared.position_error(pair.true_position, pair.measured_position)
+  hole.judge(pair.callout, pair.diameter, error)
+}
+
 fn report_on(pair: part.Pair, shared: Alignment, has_clocking: Bool) -> HoleReport {
-  (wanted, actual) = (pair.true_position, pair.measured_position)
-  judgment = hole.judge(pair.callout, pair.diameter, shared.position_error(wanted, actual))
-  var reported = HoleReport { id: pair.id, judgment }
-  if judgment.finding is :bore(bore) {
+  var reported = HoleReport { id: pair.id, judgment: judge_pair(pair, shared) }
+  if reported.judgment.finding is :bore(bore) {
+    (wanted, actual) = (pair.true_position, pair.measured_position)
     reported.bore_as_measured = shared.aim_as_measured(wanted, actual, bore.move)
     if has_clocking {
       reported.bore_on_datums = shared.aim_on_datums(wanted, actual, bore.move)
@@ -89,10 +93,6 @@ fn report_on(pair: part.Pair, shared: Alignment, has_clocking: Bool) -> HoleRepo
   }
 
   reported
-}
-
-fn judge_holes(pairs: [part.Pair], shared: Alignment, has_clocking: Bool) -> List<HoleReport> {
-  pairs.map(pair => report_on(pair, shared, has_clocking))
 }
 
 spec fn is_least(least: Int, margins: [Int]) -> Bool {
@@ -104,6 +104,10 @@ spec fn is_good_after_rework(callout: Callout, judgment: Judgment) -> Bool {
   if judgment.finding is :enlarge(rework) {
     every size in rework.min_diameter..=rework.max_diameter {
       size > judgment.diameter and hole.conforms(callout, size, judgment.position_error)
+    }
+  } else if judgment.finding is :bore(bore) {
+    every size in bore.min_diameter..=bore.max_diameter {
+      hole.is_good_if_moved(callout, judgment.diameter, judgment.position_error, bore.move, size)
     }
   } else {
     hole.conforms(callout, judgment.diameter, judgment.position_error)
@@ -235,13 +239,50 @@ pub fn inspect(drawing: Drawing, measurements: Measurements) -> Report fails Mis
     }
   }
 
+  // Nor is a bore's, and a hole is bored only if its own callout permits that.
+  claim if succeeds {
+    every i, drawn in drawing.holes {
+      if result.holes[i].judgment.finding is :bore(bore) {
+        (drawn.callout else drawing.callout).boring_accuracy is not none
+          and bore.max_diameter - bore.min_diameter
+            >= (drawn.callout else drawing.callout).min_rework_range
+      }
+    }
+  }
+
+  // Just the bores have aims, and they have one on the datums if the drawing has a clocking
+  // feature.
+  claim if succeeds {
+    every each in result.holes {
+      (each.bore_as_measured is not none) == (each.judgment.finding is :bore(_))
+        and (each.bore_on_datums is not none)
+          == (each.judgment.finding is :bore(_) and drawing.datums.clocking is not none)
+    }
+  }
+
+  // Each aim is for its own hole and move, under the alignment that every hole shares.
+  claim if succeeds {
+    every i, drawn in drawing.holes {
+      if result.holes[i].judgment.finding is :bore(bore) {
+        any measured in measurements.holes {
+          measured.id == drawn.id
+            and result.holes[i].bore_as_measured
+              == result.alignment.aim_as_measured(drawn.position(), measured.position(), bore.move)
+            and if result.holes[i].bore_on_datums is some(aim) {
+              aim
+                == result.alignment.aim_on_datums(drawn.position(), measured.position(), bore.move)
+            }
+        }
+      }
+    }
+  }
+
   pairs = part.pair_holes(drawing, measurements)
   part.check_clocking(drawing, measurements.datums)
   on_datums = alignment.to_datums(drawing.datums, measurements.datums)
   pattern_rotation_degrees = best_fit.rotation(on_datums, pairs, drawing.max_rotation_degrees)
   shared = Alignment { ..on_datums, pattern_rotation_degrees }
-  has_clocking = drawing.datums.clocking is not none
-  holes = judge_holes(pairs, shared, has_clocking)
+  holes = pairs.map(pair => report_on(pair, shared, drawing.datums.clocking is not none))
   verdict = verdict_on(holes)
   position_margin = least_margin(holes, each => each.position_margin)
 
@@ -249,8 +290,8 @@ pub fn inspect(drawing: Drawing, measurements: Measurements) -> Report fails Mis
   if verdict == :engineering_review {
     degrees = best_fit.closest_rotation(on_datums, pairs, drawing.max_rotation_degrees)
     closest = Alignment { ..on_datums, pattern_rotation_degrees: degrees }
-    closest_margin =
-      least_margin(judge_holes(pairs, closest, has_clocking), each => each.position_margin)
+    closest_margin = pairs.map(pair => judge_pair(pair, closest).position_margin).min()
+      else panic("a drawing has at least one hole")
 
     // The search forgives less rounding than a judgment does, so the rotation shown may beat it.
     best_position_margin = max(position_margin, closest_margin)
@@ -264,6 +305,18 @@ pub fn inspect(drawing: Drawing, measurements: Measurements) -> Report fails Mis
           pair.diameter,
           turned.position_error(pair.true_position, pair.measured_position),
         ).position_margin
+    }
+
+    prove every drawn in drawing.holes {
+      any measured in measurements.holes {
+        measured.id == drawn.id
+          and max(position_margin, closest_margin)
+            <= hole.judge(
+              drawn.callout else drawing.callout,
+              measured.diameter,
+              turned.position_error(drawn.position(), measured.position()),
+            ).position_margin
+      }
     }
   }
 

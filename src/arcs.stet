@@ -5,7 +5,8 @@ import ./part { RotationLimit }
 // it's the whole circle.
 pub data Arc { middle: F64, half_width: F64 }
 
-pub data WeightedArc { arc: Arc, weight: Size }
+pub type Weight = Int where it >= 0
+pub data WeightedArc { arc: Arc, weight: Weight }
 
 // An angle, and the total weight of the arcs that include it. With a few million holes, that total
 // is too large for an Int.

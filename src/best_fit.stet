@@ -13,7 +13,7 @@
 part proofs/best_fit
 
 import ./alignment { Alignment }
-import ./arcs { Overlap, WeightedArc }
+import ./arcs { Overlap, Weight, WeightedArc }
 import ./part { Pair, Point, RotationLimit }
 import ./hole
 
@@ -21,7 +21,7 @@ import ./hole
 const largest_error = 12 * hole.max_length
 
 // Something that a rotation should achieve for one hole, and what that's worth.
-data Goal { true_position: Point, measured_position: Point, allowed_error: Int, weight: Size }
+data Goal { true_position: Point, measured_position: Point, allowed_error: Int, weight: Weight }
 
 // An oversized hole has the same goals as one of the largest size. The part goes to review anyway,
 // but the engineer still needs to know whether that hole is in position.

@@ -68,6 +68,40 @@ pub spec fn can_bore_from(callout: Callout, smallest: Int, position_error: Int) 
     and conforms(callout, smallest + callout.min_rework_range, position_error)
 }
 
+// The callout permits this move, and `size` is in the move's range.
+pub spec fn is_good_if_moved(
+  callout: Callout,
+  diameter: Int,
+  position_error: Int,
+  move: Int,
+  size: Int,
+) -> Bool {
+  accuracy = callout.boring_accuracy else return false
+  allowance = 2 * (accuracy + 1)
+  1 <= move
+    and 2 * move <= position_error + 1
+    and size >= diameter + 2 * move + allowance
+    and conforms(callout, size, max(position_error - 2 * move, 0) + allowance)
+}
+
+// So are both ends of a range that starts at `smallest` and is as wide as is asked.
+pub spec fn can_move_from(
+  callout: Callout,
+  diameter: Int,
+  position_error: Int,
+  move: Int,
+  smallest: Int,
+) -> Bool {
+  is_good_if_moved(callout, diameter, position_error, move, smallest)
+    and is_good_if_moved(
+      callout,
+      diameter,
+      position_error,
+      move,
+      smallest + callout.min_rework_range,
+    )
+}
+
 // The extra position error that a hole earns by its size. Size beyond the limits earns nothing.
 fn Callout.bonus(self, diameter: Diameter) -> Tolerance {
   if not @earns_bonus { return 0 }
@@ -101,6 +135,8 @@ pub fn Callout.borable_error(self, diameter: Diameter) -> Int? {
 
 // The move with the widest range, and in a tie the longest, for a hole that enlarging can't save.
 fn Callout.bore(self, diameter: Diameter, position_error: PositionError) -> Bore? {
+  proved require position_error > @centered_error(diameter)
+
   allowance = try @allowance()
   if position_error > try @borable_error(diameter) { return none }
 
@@ -161,11 +197,51 @@ pub fn judge(callout: Callout, diameter: Diameter, position_error: PositionError
     rework.max_diameter - rework.min_diameter >= callout.min_rework_range
   }
 
-  // A hole is given up only if no range of that width would save it.
-  claim if result.finding is :oversized | :out_of_position {
+  // A hole is moved or given up only if no range of that width would save it about its own center.
+  claim if result.finding is :bore(_) | :oversized | :out_of_position {
     every size: Int {
       size < diameter or not can_bore_from(callout, size, position_error)
     }
+  }
+
+  // It's given up only if no move has such a range either.
+  claim if result.finding is :oversized | :out_of_position {
+    every move: Int {
+      every size: Int {
+        not can_move_from(callout, diameter, position_error, move, size)
+      }
+    }
+  }
+
+  // A bore offers exactly its move's range, which is as wide as the callout asks.
+  claim if result.finding is :bore(bore) {
+    bore.max_diameter - bore.min_diameter >= callout.min_rework_range and every size: Int {
+      is_good_if_moved(callout, diameter, position_error, bore.move, size)
+        == (bore.min_diameter <= size <= bore.max_diameter)
+    }
+  }
+
+  // No other move has a diameter outside that range, and no longer one has all of it.
+  claim if result.finding is :bore(bore) {
+    every move: Int {
+      every size: Int {
+        if is_good_if_moved(callout, diameter, position_error, move, size) {
+          bore.min_diameter <= size <= bore.max_diameter
+            and (move <= bore.move or size > bore.min_diameter)
+        }
+      }
+    }
+  }
+
+  // No hole is moved without permission, or cut beyond its limits. A bore that lands as far from
+  // the old center as it can still leaves none of the old wall, and one that lands as far from the
+  // true position as it can still takes the bolt. The extra micrometer is for the aim's rounding.
+  claim if result.finding is :bore(bore) {
+    callout.boring_accuracy is some(accuracy)
+      and callout.min_diameter <= bore.min_diameter <= bore.max_diameter <= callout.max_diameter
+      and bore.min_diameter - 2 * (bore.move + accuracy + 1) >= diameter
+      and bore.min_diameter - max(position_error - 2 * bore.move, 0) - 2 * (accuracy + 1)
+        >= callout.min_diameter - callout.position_tolerance
   }
 
   // A bolt that fits the worst hole that the drawing describes also fits any hole that passes.
