@@ -88,8 +88,6 @@ pub proof fn heavier_is_preferred(pairs: [Pair], one: Errors, other: Errors) {
   claim if goals_for(pairs) returns goals {
     (weight_met(goals, one) > weight_met(goals, other)) == is_preferred(pairs, one, other)
   }
-
-  higher_is_preferred(pairs, one, other)
 }
 
 spec fn is_good(pair: Pair, errors: Errors) -> Bool {
