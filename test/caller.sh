@@ -13,10 +13,15 @@ cp "$library/examples/drawing.json" "$library/examples/rework.json" src
 
 cat > src/main.stet <<'END'
 import json
-import shop/acceptance { Drawing, Measurements }
+import shop/acceptance { Aim, Bore, Drawing, Measurements }
 
 const drawing_json: Str = embed "drawing.json"
 const rework_json: Str = embed "rework.json"
+
+fn describe(bore: Bore, aim: Aim?) -> Text {
+  Aim { x, y } = aim else panic("a bore on this drawing has both aims")
+  "{bore.move} toward ({x}, {y}), from {bore.min_diameter} to {bore.max_diameter}"
+}
 
 fn main() {
   drawing = json.decode_strict<Drawing>(drawing_json)
@@ -27,6 +32,16 @@ fn main() {
   _ = acceptance.inspect(drawing, Measurements { ..measurements, holes: [] }) catch e {
     Console.print("{e}")
   }
+
+  var boring = drawing
+  boring.callout.earns_bonus = false
+  boring.callout.boring_accuracy = 4
+  for hole in acceptance.inspect(boring, measurements).holes {
+    if hole.judgment.finding is :bore(bore) {
+      Console.print(describe(bore, hole.bore_as_measured))
+      Console.print(describe(bore, hole.bore_on_datums))
+    }
+  }
 }
 END
 
@@ -35,4 +50,6 @@ tmp/caller > printed
 diff - printed <<'END'
 rework, with a position margin of -36
 hole H1 wasn't measured
+34 toward (366566, 300379), from 8099 to 8100
+34 toward (-291325, -291464), from 8099 to 8100
 END

@@ -2,13 +2,15 @@
 # Runs the built program, $PROGRAM, on a ring of 20,000 holes at the largest radius.
 set -eu
 
-# Writes the ring's holes, turned by $1 radians. $2 is added to each hole's fields.
+# Writes the ring's holes, turned by $1 radians. $2 is added to each hole's fields. $3 is how
+# far they are inside the largest radius.
 holes() {
-  awk -v turn="$1" -v more="$2" 'BEGIN {
+  awk -v turn="$1" -v more="$2" -v inward="${3:-0}" 'BEGIN {
+    radius = 1e7 - inward
     for (i = 0; i < 20000; i++) {
       angle = turn + 6.283185307179586 * i / 20000
       printf "%s{\"id\": \"%d\", \"x\": %.0f, \"y\": %.0f%s}\n",
-        (i ? "," : ""), i, 1e7 * cos(angle), 1e7 * sin(angle), more
+        (i ? "," : ""), i, radius * cos(angle), radius * sin(angle), more
     }
   }'
 }
@@ -42,6 +44,15 @@ expect_verdict large.json 4 19999
 # Rounding to whole micrometers leaves errors of up to 3, of the 4 that are allowed.
 grep -qx 'Best position margin at any permitted rotation, in micrometers: 1' report \
   || { echo "large.json: expected a best position margin of 1"; exit 1; }
+
+# Pilot holes that are all too far in can be saved only by boring every one off center.
+echo "{$datums, \"holes\": [$(holes 2.5 ', "diameter": 500' 100)]}" > pilots.json
+expect_verdict pilots.json 4 0
+sed 's/"earns_bonus"/"boring_accuracy": 0, &/' drawing.json > boring.json
+mv boring.json drawing.json
+expect_verdict pilots.json 3 0
+[ "$(grep -c '^Bore .* as measured$' report)" = 20000 ] \
+  || { echo "pilots.json: expected an aim for every hole"; exit 1; }
 
 # A report that was lost mustn't look like a verdict.
 if [ -w /dev/full ]; then
