@@ -3,7 +3,8 @@
 A library, with a small command, that judges a ring of measured holes against its drawing. It aligns
 the measurements to the reference features, turns the whole pattern as far as the drawing permits,
 and answers **accept**, **rework** or **engineering review**, with each hole's margins and the
-diameters to which a failing hole can safely be enlarged.
+diameters to which a failing hole can safely be enlarged. Where the drawing permits, a hole that
+enlarging can't save is bored off center, and the report says where to aim.
 
 ## The command
 
@@ -41,6 +42,29 @@ Best position margin at any permitted rotation, in micrometers: -100
 That's the highest that the least position margin can be under any one permitted rotation, with
 every hole at its measured size.
 
+If a callout gives a `boring_accuracy`, a hole that would be out of position may be saved by a
+larger one that's nearer its true position, and takes in all of the old one. NOTES.md has the rule.
+
+```text
+REWORK: cut the marked holes, off center where shown
+Least margins, in micrometers: size 20, position -100
+Rotation, in degrees: -90.000000 to the datums, then 0.000000 to fit the pattern
+
+hole  diameter  above min  below max  position  bonus  margin  finding
+H1        8020         20         80       320     20    -100  bore 25 off center to 8080..8100
+H2        8020         20         80         0     20     220  pass
+H3        8020         20         80         0     20     220  pass
+H4        8020         20         80         0     20     220  pass
+
+Bore H1 at (500000, 1000135) as measured, or (400135, 0) on the datums
+```
+
+The first aim is in the measuring machine's coordinates. The second is in the drawing's, with the
+part aligned by its center and clocking feature alone, without the pattern's further turn. It's left
+out if the drawing has no clocking feature. Errors, bonuses and margins still describe the holes as
+measured. In JSON, the finding has the `type` "bore", with `move`, `min_diameter` and
+`max_diameter`, and the aims are `bore_as_measured` and `bore_on_datums`, beside the hole's `id`.
+
 The exit code is 0 for accept, 3 for rework and 4 for engineering review. It's 2 if the input can't
 be judged, and 1 if the report couldn't be written.
 
@@ -57,6 +81,7 @@ Both files are JSON, and examples/ has samples. Every length is a whole number o
 | `clocking_distance_tolerance` | How far the measured distance from center to clocking feature may be from the drawn one, either way. Beyond that, the part gets no verdict. It's 1000 if left out, and ignored if there's no clocking feature |
 | `callout` | `min_diameter`, `max_diameter`, `position_tolerance` (a diameter) and `earns_bonus`, which is true for a tolerance at maximum material condition |
 | `callout.min_rework_range` | The room to leave for boring error. A hole is offered rework only if the range's upper end less its lower end is at least this. It can be up to `max_diameter` less `min_diameter`, and is 0 if left out, in a hole's own callout too |
+| `callout.boring_accuracy` | How far a bore's center may land from where it's aimed. If it's left out, holes keep their centers. A hole's own callout doesn't inherit it |
 | `holes` | Each hole's `id`, `x` and `y`, and its own `callout` if it differs from the pattern's |
 
 The measurements have the same `datums`, and `holes` with an `id`, `x`, `y` and `diameter`. They're
@@ -83,6 +108,8 @@ pub fn print_rework(drawing: Str, measurements: Str) {
   for hole in report.holes {
     if hole.judgment.finding is :enlarge(rework) {
       Console.print("{hole.id}: {rework.min_diameter} to {rework.max_diameter}")
+    } else if hole.judgment.finding is :bore(bore) and hole.bore_as_measured is some(aim) {
+      Console.print("{hole.id}: {bore.min_diameter} to {bore.max_diameter}, at {aim.x}, {aim.y}")
     }
   }
 }
@@ -98,10 +125,17 @@ as computed:
   That turns the pattern no further from its datum alignment than the drawing permits.
 - A hole passes exactly when its size is within limits and its position error is within its
   tolerance plus any bonus. An oversized hole never passes, and always sends the part to review.
-- Rework only enlarges, stays within the size limits, and offers exactly the diameters that pass
-  under that alignment. No range is narrower than its callout asks, and a hole is given up only if
-  no range of that width would save it. A part is only sent to rework if that leaves every hole
-  good.
+- Rework only makes a hole larger, and stays within the size limits. Enlarging a hole about its
+  center offers exactly the diameters that pass under that alignment.
+- A hole is bored off center only if its callout permits that, and enlarging can't save it. The bore
+  offers exactly the diameters that pass with the error that its move leaves, and that exceed the
+  old one by at least twice the move plus the allowance. No move has a wider range, or is longer
+  with one as wide.
+- Just the bores have aims, and each is worked out for its own hole and move under the shared
+  alignment. Where the aims come out is only tested.
+- No range is narrower than its callout asks, and a hole is given up only if no range of that width
+  would save it, about its center or after any permitted move. A part is only sent to rework if that
+  leaves every hole good, counting a bored hole's error as NOTES.md does.
 - Each hole's bonus and margins are exact, and the part's two margins are the least of its holes'.
 - A part is accepted exactly when every hole passes, which is when neither least margin is negative.
   It goes to review exactly when a hole is given up.
@@ -110,17 +144,21 @@ as computed:
 
 The choice of rotation is proved only in part. The search gives each rotation a score, and for any
 number of holes, it's proved that a higher score means fewer holes that rework can't bring into
-position, or as many and fewer to enlarge. So the highest score passes a part, or saves it with wide
-enough ranges, if any other would. That the search finds the highest is only tested.
+position, or as many and fewer to cut, or as many of both and fewer to bore off center. So the
+highest score passes a part, or saves it with wide enough ranges, if any other would. That the
+search finds the highest is only tested.
 
 These are only tested:
 - The geometry, which uses floating point: aligning to the datums, computing position errors, and
   finding the turns at which a hole fits. Errors are compared with exact arithmetic, at many angles.
+- That each aim is the nearest whole point to the exact one, and that a bore that lands within its
+  accuracy of either aim takes in the old hole, and passes under the shared alignment.
 - That the rotation is the best one, so that no part is reworked or held needlessly, and the widest
   margin is left. A model tries many rotations, and checks the order of preference in NOTES.md for
   every verdict. It's run on small rings, on casings of 24 to 200 holes, and on parts that are
-  nothing like their drawings, up to 10 m, with least rework ranges and without. Reworked parts are
-  inspected again. The best position margin is compared with the model's on the same parts.
+  nothing like their drawings, up to 10 m, with and without least rework ranges, and with and
+  without boring off center. Reworked parts are inspected again. The best position margin is
+  compared with the model's on the same parts.
 - That an inspection never crashes or hangs. The proofs cover those that finish.
 - Reading the files, the wording and the distances in a refusal, printing the report, and the exit
   codes.
