@@ -13,16 +13,19 @@ None.
 4. A hole earns extra room for position only if the drawing says so, and only as much as it's
    larger than its smallest size.
 5. Suggested rework only removes metal, stays within the drawing's limits, and makes the hole pass.
-   No rework range is narrower than its callout's `min_rework_range`.
+   No rework range is narrower than its callout's `min_rework_range`, or starts below the hole's
+   measured diameter plus its callout's `min_cut`.
 6. A part isn't reworked if some permitted rotation would pass it, and isn't sent to review if some
-   permitted rotation would let rework ranges of that width save it, with any bores off center that
-   its callouts permit.
+   permitted rotation would let such ranges save it, with any bores off center that its callouts
+   permit.
 7. No part gets a verdict with its clocking feature further from its drawn distance than the
    drawing's tolerance, in or out.
 8. Wherever a bore lands within its accuracy of either printed aim, at any diameter in its range, it
    takes in the whole old hole, and passes under the alignment that every hole shares.
 9. A hole keeps its center unless its callout gives a `boring_accuracy`. So a drawing without one
    gets the answers that it would if boring off center didn't exist.
+10. A drawing without `min_cut`, or with 0, gets the answers that it would if there were no such
+    field.
 
 ## Other rules
 - A drawing has one pattern. Patterns that may turn separately are inspected separately.
@@ -32,9 +35,12 @@ None.
 - The clocking feature's distance is compared exactly, and only the message rounds it. So one that's
   1000.4 off is refused, though its message shows 1000. One that's measured exactly at the center is
   refused as the file is read, for giving no direction, whatever the tolerance.
-- The range for enlarging a hole about its center is every diameter that passes. It's offered only
-  if its upper end less its lower end is at least `min_rework_range`. A hole that passes as it
-  stands needs no range.
+- The range for enlarging a hole about its center is every diameter that passes, and is at least the
+  measured diameter plus `min_cut`. It's offered only if its upper end less its lower end is at
+  least `min_rework_range`. A hole that passes as it stands needs no range.
+- A hole has no room for a cut, of either kind, if its diameter plus `min_cut` is above its largest
+  size less `min_rework_range`. Unless it passes or is oversized, it's given up as "out of
+  position". That goes for an undersized one too, however well it's placed, and at every rotation.
 - A hole is bored off center only if it would otherwise be out of position. One that passes, can be
   enlarged about its center, or is oversized keeps that finding. A bore counts as rework.
 - A bore's move is a whole number, from 1 to half of the position error, rounded up. Its aim is that
@@ -43,10 +49,12 @@ None.
 - A bore's allowance is 2 × (`boring_accuracy` + 1), where the 1 covers rounding the aim. After a
   move, the error counts as the old one less twice the move (but no less than 0), plus the
   allowance.
-- A move's range is every diameter that passes with that error, and is at least the measured
-  diameter plus twice the move plus the allowance. It must be as wide as `min_rework_range`. The
-  move with the widest range is taken, and in a tie the longest. If none has a range, the hole is
-  out of position.
+- A move's range is every diameter that passes with that error, is at least the measured diameter
+  plus twice the move plus the allowance, and is at least the measured diameter plus `min_cut`. It
+  must be as wide as `min_rework_range`. The move with the widest range is taken, and in a tie the
+  longest. If none has a range, the hole is out of position.
+- `min_cut` is about the diameter alone. A bore off center may take less than half of it from the
+  wall that it moves away from.
 - Each of a bore's two aims is rounded from the exact one, and may lie beyond 10 m.
 - There's no limit on the metal that rework removes, since pilot holes are really bored out.
 - A part that rework can't save goes to engineering review, and a person decides on scrap.
@@ -57,9 +65,10 @@ None.
   largest size less `min_rework_range`, one to be bored off center counts by how much more position
   error it could have and still be saved, and one that's out of position is left out. In a tie, the
   pattern stays on its datums.
-- If no hole can be brought into position, the rotation is the one where the worst misses by least.
-  An undersized hole's miss is taken at its largest size less `min_rework_range`, and any other's at
-  its present size. Boring off center doesn't shorten a miss.
+- If every hole is out of position at every permitted rotation, the one chosen is where the worst
+  misses by least, or has the most to spare. An undersized hole's miss is taken at its largest size
+  less `min_rework_range`, even if it has no room for a cut, and any other's at its present size.
+  Boring off center doesn't shorten a miss.
 - In choosing the rotation, an oversized hole counts as one of the largest size.
 - Position error is rounded up to a whole micrometer, after one picometer is forgiven for
   floating-point rounding. That's why lengths are limited to 10 m.
