@@ -24,7 +24,8 @@ const largest_error = 12 * hole.max_length
 data Goal { true_position: Point, measured_position: Point, allowed_error: Int, weight: Weight }
 
 // An oversized hole has the same goals as one of the largest size. The part goes to review anyway,
-// but the engineer still needs to know whether that hole is in position.
+// but the engineer still needs to know whether that hole is in position. An undersized hole with no
+// room for a cut has none, since it's lost at every rotation.
 fn goals_for(pairs: [Pair]) -> List<Goal> {
   claim every errors: Errors {
     weight_met(result, errors) == score(pairs, pairs.size, errors)
@@ -44,7 +45,7 @@ fn goals_for(pairs: [Pair]) -> List<Goal> {
     centered = Goal {
       true_position,
       measured_position,
-      allowed_error: callout.centered_error(diameter),
+      allowed_error: callout.centered_error(diameter) else continue,
       weight: center_weight,
     }
 

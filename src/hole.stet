@@ -25,6 +25,8 @@ pub data Callout {
 
   // How far a bore's center may land from where it's aimed. Without this, a hole keeps its center.
   boring_accuracy: Tolerance? = none,
+
+  min_cut: Tolerance = 0,  // The least by which a cut must increase a hole's diameter.
 }
   where min_diameter <= max_diameter, "min_diameter is above max_diameter",
     min_rework_range <= max_diameter - min_diameter,
@@ -38,8 +40,8 @@ pub data Rework { min_diameter: Diameter, max_diameter: Diameter }
 pub data Bore { move: Size, min_diameter: Diameter, max_diameter: Diameter }
 
 // Cutting can't save a hole that's `oversized`. One that's `out_of_position` has no range of
-// passing diameters that's as wide as its callout asks, about its own center or any that it may be
-// moved to.
+// passing diameters that's as wide as its callout asks and leaves its least cut, about its own
+// center or any that it may be moved to.
 pub type Finding = pass | enlarge(Rework) | bore(Bore) | oversized | out_of_position
 
 pub Finding is Json { tag = :member("type") }
@@ -113,9 +115,20 @@ pub fn Callout.allowed_error(self, diameter: Diameter) -> Int {
   @position_tolerance + @bonus(diameter)
 }
 
-// The largest position error at which a hole of this diameter passes, or can be enlarged to.
-pub fn Callout.centered_error(self, diameter: Diameter) -> Int {
-  @allowed_error(max(diameter, @max_diameter - @min_rework_range))
+// The largest position error at which a hole that has room for a cut can be enlarged.
+pub fn Callout.enlargeable_error(self) -> Int { @allowed_error(@max_diameter - @min_rework_range) }
+
+// The least cut still leaves a range that's as wide as is asked.
+fn Callout.has_room_to_cut(self, diameter: Diameter) -> Bool {
+  diameter + @min_cut <= @max_diameter - @min_rework_range
+}
+
+// The largest position error at which a hole of this diameter passes, or can be enlarged to. It's
+// none if the hole is undersized and has no room for a cut, since then no position will do.
+pub fn Callout.centered_error(self, diameter: Diameter) -> Int? {
+  if @has_room_to_cut(diameter) { return @enlargeable_error() }
+  if diameter < @min_diameter { return none }
+  @allowed_error(diameter)
 }
 
 // What a bore's landing may add to its position error, and to the diameter that takes in the old
@@ -126,16 +139,18 @@ fn Callout.allowance(self) -> Size? { 2 * ((try @boring_accuracy) + 1) }
 // none if a bore would save no more than enlarging does.
 pub fn Callout.borable_error(self, diameter: Diameter) -> Int? {
   allowance = try @allowance()
+  if not @has_room_to_cut(diameter) { return none }
+
   highest_start = @max_diameter - @min_rework_range
   longest_move = (highest_start - diameter - allowance) / 2
-  room = @allowed_error(highest_start) - allowance
+  room = @enlargeable_error() - allowance
   if room < 0 or 2 * longest_move <= allowance { return none }
   room + 2 * longest_move
 }
 
 // The move with the widest range, and in a tie the longest, for a hole that enlarging can't save.
 fn Callout.bore(self, diameter: Diameter, position_error: PositionError) -> Bore? {
-  proved require position_error > @centered_error(diameter)
+  proved require @centered_error(diameter) is some(centered) and position_error > centered
 
   allowance = try @allowance()
   if position_error > try @borable_error(diameter) { return none }
@@ -151,7 +166,8 @@ fn Callout.bore(self, diameter: Diameter, position_error: PositionError) -> Bore
   }
 
   error_left = max(position_error - 2 * best_move, 0) + allowance
-  smallest = max(@smallest_passing(error_left), diameter + 2 * best_move + allowance)
+  least_growth = max(2 * best_move + allowance, @min_cut)
+  smallest = max(@smallest_passing(error_left), diameter + least_growth)
 
   // A longer move ties with it, so long as that diameter still takes in the old hole.
   move = min((smallest - diameter - allowance) / 2, full_move)
@@ -165,13 +181,15 @@ fn Callout.smallest_passing(self, position_error: PositionError) -> Int {
 
 fn Callout.finding(self, diameter: Diameter, position_error: PositionError) -> Finding {
   if diameter > @max_diameter { return :oversized }
-  if position_error > @centered_error(diameter) {
+  centered_error = @centered_error(diameter) else return :out_of_position
+  if position_error > centered_error {
     return :bore(@bore(diameter, position_error) else return :out_of_position)
   }
 
   smallest_passing = @smallest_passing(position_error)
   if diameter >= smallest_passing { return :pass }
-  :enlarge(Rework { min_diameter: smallest_passing, max_diameter: @max_diameter })
+  smallest = max(smallest_passing, diameter + @min_cut)
+  :enlarge(Rework { min_diameter: smallest, max_diameter: @max_diameter })
 }
 
 pub fn judge(callout: Callout, diameter: Diameter, position_error: PositionError) -> Judgment {

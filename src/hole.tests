@@ -102,17 +102,59 @@ test "with no bonus, a bore has to land within the tolerance itself" {
   expect judge(Callout { ..callout, position_tolerance: 9 }, 5000, 1000).finding == :out_of_position
 }
 
+test "a hole is cut only if the least cut leaves a range that's as wide as its callout asks" {
+  range = each(0, 30)
+  callout = Callout { ..each(with_bonus, borable), min_rework_range: range, min_cut: 80 - range }
+  expect judge(callout, 8020, 222).finding == enlarge_to(8100 - range)
+  expect judge(callout, 8021, 222).finding == :out_of_position
+  expect judge(callout, 8022, 222).finding == :pass
+}
+
+test "a bore needs that room too" {
+  callout = Callout { ..borable, min_rework_range: 10, min_cut: 70 }
+  expect judge(callout, 8020, 320).finding == bore_to(30, 8090)
+  expect judge(callout, 8021, 320).finding == :out_of_position
+}
+
+test "an undersized hole with no room for a cut is given up, however well it's placed" {
+  callout = Callout { ..each(with_bonus, without_bonus, borable), min_cut: 102 }
+  expect judge(callout, 7998, 0).finding == enlarge_to(8100)
+  expect judge(callout, 7999, 0).finding == :out_of_position
+  expect judge(callout, 8000, 0).finding == :pass
+}
+
+test "a least cut never moves a bore past the true position" {
+  callout = Callout { ..borable, position_tolerance: 10, earns_bonus: false, min_cut: 80 }
+  expect judge(callout, 8020, 21).finding == bore_to(11, 8100)
+}
+
+// Every diameter from `least` up that passes with this position error.
+fn passing_sizes(callout: Callout, least: Int, error: Size) -> List<Int> {
+  List.filled_by(callout.max_diameter, i => i + 1).filter(size => {
+    size >= least and judge(callout, size, error).finding == :pass
+  })
+}
+
+// The rule in NOTES.md, by trying every diameter.
+fn enlargement_by_trial(callout: Callout, diameter: Diameter, error: Size) -> Finding {
+  if diameter > callout.max_diameter { return :oversized }
+  if passing_sizes(callout, diameter, error).has(diameter) { return :pass }
+
+  sizes = passing_sizes(callout, diameter + callout.min_cut, error)
+  if sizes.size <= callout.min_rework_range { return :out_of_position }
+  :enlarge(Rework { min_diameter: sizes[0], max_diameter: sizes[sizes.size - 1] })
+}
+
 // The rule in NOTES.md, by trying every move and every diameter.
 fn finding_by_trial(callout: Callout, accuracy: Int, diameter: Diameter, error: Size) -> Finding {
-  var finding = judge(callout, diameter, error).finding, widest = callout.min_rework_range
+  var finding = enlargement_by_trial(callout, diameter, error), widest = callout.min_rework_range
   if finding != :out_of_position { return finding }
 
   allowance = 2 * (accuracy + 1)
   for move in 1..=(error + 1) / 2 {
     error_left = max(error - 2 * move, 0) + allowance
-    sizes = List.filled_by(callout.max_diameter, i => i + 1).filter(size => {
-      size >= diameter + 2 * move + allowance and judge(callout, size, error_left).finding == :pass
-    })
+    sizes = passing_sizes(callout, diameter + callout.min_cut, error_left)
+      .filter(size => size >= diameter + 2 * move + allowance)
 
     (low, high) = (sizes.first() else continue, sizes.last() else continue)
     if high - low >= widest {
@@ -124,13 +166,14 @@ fn finding_by_trial(callout: Callout, accuracy: Int, diameter: Diameter, error: 
   finding
 }
 
-test "the bore is the one that trying every move finds" {
+test "the finding is the one that trying every move and every diameter gives" {
   callout = Callout {
     min_diameter: 20,
     max_diameter: 33,
     position_tolerance: each(0, 3, 4, 9),
     earns_bonus: each(true, false),
     min_rework_range: each(0, 1, 6, 13),
+    min_cut: each(0, 2, 9, 16),
   }
 
   accuracy = each(0, 1, 3)

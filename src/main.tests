@@ -493,3 +493,127 @@ test "a report for review keeps its heading, and shows its bores" with scenarios
     expect not oversized_h1.stdout.lower_ascii().contains("bore")
   })
 }
+
+// The ring, fixed on its datums, where a cut has to add `min_cut` to a diameter. `more` is any
+// further fields for the callout.
+fn cutting_drawing(min_cut: Str = "20", more: Str = "") -> Text {
+  ring_drawing
+    .replace(`"max_rotation_degrees": 1`, `"max_rotation_degrees": 0`)
+    .replace("true", `true, "min_cut": ` + "{min_cut}{more}")
+}
+
+// Checks that the part goes to rework, and that just H1 is cut, with a row that ends like this.
+fn expect_h1_enlarged(outcome: CommandResult, row_end: Str) {
+  expect outcome.exit_code == 3 and outcome.stdout.count("  pass\n") == 3
+  expect outcome.stdout.contains("  {row_end}\nH2 ")
+}
+
+test "a range leaves the least cut, and the hole is still described as measured" with scenarios {
+  expected = """
+    REWORK: enlarge the marked holes about their present centers
+    Least margins, in micrometers: size 20, position -2
+    Rotation, in degrees: 0.000000 to the datums, then 0.000000 to fit the pattern
+
+    hole  diameter  above min  below max  position  bonus  margin  finding
+    H1        8020         20         80       222     20      -2  enlarge to 8040..8100
+    H2        8020         20         80         0     20     220  pass
+    H3        8020         20         80         0     20     220  pass
+    H4        8020         20         80         0     20     220  pass
+
+    """
+
+  with_tool(() => {
+    expect run_on(cutting_drawing(), with_h1(400111, 0))
+      == CommandResult { exit_code: 3, stdout: expected }
+    expect run_command("--json drawing part").stdout
+      .contains(`{"type":"enlarge","min_diameter":8040,"max_diameter":8100}`)
+  })
+}
+
+test "there's no least cut unless a hole's own callout gives one" with scenarios {
+  own = `"H1", "callout": { "min_diameter": 8000, "max_diameter": 8100, `
+    + `"position_tolerance": 200, "earns_bonus": true }`
+  left_out = cutting_drawing().replace(`, "min_cut": 20`, "")
+  with_tool(() => {
+    without = each(left_out, cutting_drawing("0"), cutting_drawing().replace(`"H1"`, own))
+    expect_h1_enlarged(run_on(without, with_h1(400111, 0)), "-2  enlarge to 8022..8100")
+
+    given = left_out.replace(`"H1"`, own.replace("true", `true, "min_cut": 20`))
+    expect_h1_enlarged(run_on(given, with_h1(400111, 0)), "-2  enlarge to 8040..8100")
+  })
+}
+
+test "a hole that passes needs no cut" with scenarios {
+  with_tool(() => {
+    outcome = run_on(cutting_drawing(each("20", "10000000")), with_h1(400110, 0))
+    expect outcome.exit_code == 0 and outcome.stdout.starts_with("ACCEPT\n")
+  })
+}
+
+test "a least cut raises a range's start only if that's too low" with scenarios {
+  (min_cut, x, diameter, range) = each(
+    ("20", 400120, 8020, "8040..8100"),
+    ("20", 400130, 8020, "8060..8100"),
+    ("20", 400000, 7999, "8019..8100"),
+    ("20", 400000, 5000, "8000..8100"),
+    ("3050", 400000, 5000, "8050..8100"),
+  )
+
+  with_tool(() => {
+    outcome = run_on(cutting_drawing(min_cut), with_h1(x, 0, diameter))
+    expect_h1_enlarged(outcome, "enlarge to {range}")
+  })
+}
+
+test "a bore leaves the least cut too, and moves as far as that range allows" with scenarios {
+  (min_cut, earns_bonus, x, finding, aim) = each(
+    ("20", "true", 400160, "25 off center to 8080..8100", "(400135, 0)"),
+    ("70", "true", 400160, "30 off center to 8090..8100", "(400130, 0)"),
+    ("20", "false", 400101, "6 off center to 8042..8100", "(400095, 0)"),
+    ("31", "false", 400101, "10 off center to 8051..8100", "(400091, 0)"),
+  )
+
+  boring = cutting_drawing(min_cut, `, "boring_accuracy": 4`).replace("true", earns_bonus)
+  with_tool(() => {
+    outcome = run_on(boring, with_h1(x, 0))
+    expect_bore(outcome, "bore {finding}", "Bore H1 at {aim} as measured, or {aim} on the datums")
+  })
+}
+
+test "a turned pattern's range leaves the least cut" with scenarios {
+  (min_cut, range) = each(("60", "8080..8100"), ("0", "8071..8100"))
+  turning = cutting_drawing(min_cut).replace(`degrees": 0`, `degrees": 1`)
+  with_tool(() => expect_h1_enlarged(run_on(turning, with_h1(400000, 230)), "enlarge to {range}"))
+}
+
+test "so does a range in a report for review" with scenarios {
+  oversized_h2 =
+    with_h1(400111, 0).replace(`"y": 400000, "diameter": 8020`, `"y": 400000, "diameter": 8101`)
+
+  with_tool(() => {
+    held = run_on(cutting_drawing(), oversized_h2)
+    expect held.exit_code == 4
+    expect held.stdout.contains("222     20      -2  enlarge to 8040..8100\nH2 ")
+  })
+}
+
+test "a part goes to review if a hole that fails has no room for the least cut" with scenarios {
+  with_tool(() => {
+    expect_h1_enlarged(run_on(cutting_drawing("80"), with_h1(400111, 0)), "enlarge to 8100..8100")
+    held = run_on(cutting_drawing(each("81", "10000000")), with_h1(400111, 0))
+    expect held.exit_code == 4 and held.stdout.contains("-2  out of position\nH2 ")
+  })
+}
+
+test "a least cut is a whole number from 0 to 10 m" with scenarios {
+  (min_cut, message) = each(
+    ("-1", "must be 0 to 10000000"),
+    ("2.5", "must be a whole number"),
+    ("10000001", "must be 0 to 10000000"),
+  )
+
+  with_tool(() => {
+    expect run_on(cutting_drawing(min_cut), ring_part)
+      == refusal(`drawing: "callout.min_cut": ` + message)
+  })
+}
