@@ -30,6 +30,7 @@ fn inspect_ring(
   made: [Made],
   min_rework_range: Tolerance = 0,
   boring_accuracy: Tolerance? = none,
+  min_cut: Tolerance = 0,
 ) -> Report {
   var drawn = List<DrawnHole>(), measured = List<MeasuredHole>()
   for i, Made { diameter, outward, ahead } in made {
@@ -41,7 +42,7 @@ fn inspect_ring(
   }
 
   datums = Datums { center: Point { x: 0, y: 0 }, clocking: Point { x: 300_000, y: 0 } }
-  callout = Callout { ..bolt_hole, min_rework_range, boring_accuracy }
+  callout = Callout { ..bolt_hole, min_rework_range, boring_accuracy, min_cut }
   drawing = Drawing { datums, max_rotation_degrees, callout, holes: drawn }
   inspect(drawing, Measurements { datums, holes: measured })
 }
@@ -250,6 +251,29 @@ test "every hole is bored, however many there are, when that's what it takes to 
   made[0] = Made { ahead: 350 }
   expect inspect_ring(1.0, made).verdict == :engineering_review
   expect inspect_ring(1.0, made, boring_accuracy: 4).findings().all(finding => finding is :bore(_))
+}
+
+test "a hole that has no room for a cut is turned to pass, and the others are cut instead" {
+  made = [Made { diameter: 8070, ahead: 250 }, good, good, good]
+  accuracy: Tolerance? = each(none, 4)
+  expect inspect_ring(1.0, made, boring_accuracy: accuracy, min_cut: 30).findings()
+    == [enlarge_to(8100), :pass, :pass, :pass]
+
+  report = inspect_ring(1.0, made, boring_accuracy: accuracy, min_cut: 31)
+  expect report.findings() == [:pass, enlarge_to(8066), enlarge_to(8066), enlarge_to(8066)]
+}
+
+test "an undersized hole that has no room for a cut doesn't turn the others" {
+  made = [Made { diameter: 7999, ahead: 200 }, good, good, good]
+  report = inspect_ring(1.0, made, min_cut: 102)
+  expect report.findings() == [:out_of_position, :pass, :pass, :pass]
+  expect (report.verdict, report.errors()) == (:engineering_review, [400, 0, 0, 0])
+}
+
+test "a ring of such holes is still turned into line" {
+  report = inspect_ring(1.0, [Made { diameter: 7999, ahead: 200 }; 4], min_cut: 102)
+  expect report.findings() == [:out_of_position; 4]
+  expect report.errors() == [1; 4]
 }
 
 test "a stray hole doesn't drag the others out of position" {

@@ -66,6 +66,18 @@ fn goals_for(pairs: [Pair]) -> List<Goal> {
   goals
 }
 
+// A hole that `goals_for` leaves out still has a miss, which is measured as any undersized one's
+// is.
+fn goal_if_left_out(pair: Pair) -> Goal? {
+  if pair.callout.centered_error(pair.diameter) is not none { return none }
+  Goal {
+    true_position: pair.true_position,
+    measured_position: pair.measured_position,
+    allowed_error: pair.callout.enlargeable_error(),
+    weight: 1,
+  }
+}
+
 // The rotation that meets the greatest weight of goals with `margin` micrometers to spare on each.
 fn best_with_margin(start: Alignment, goals: [Goal], limit: RotationLimit, margin: Int) -> Overlap {
   fits = goals.filter_map(goal => {
@@ -117,7 +129,10 @@ pub fn rotation(start: Alignment, pairs: [Pair], limit: RotationLimit) -> F64 {
 
   // If no hole fits at any rotation, the most useful picture is the one where the worst hole misses
   // by the least.
-  if best.weight == 0 { return closest_to_all(start, goals, limit) }
+  if best.weight == 0 {
+    return closest_to_all(start, goals + pairs.filter_map(goal_if_left_out), limit)
+  }
+
   widen_margin(start, goals, limit, 0, best)
 }
 

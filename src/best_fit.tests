@@ -194,15 +194,32 @@ fn Sample.with_boring(take self, seed: u32) -> Sample {
   made
 }
 
+// The same part, where each callout asks for a least cut that its hole has room for, only just has
+// room for, or only just hasn't.
+fn Sample.with_least_cuts(take self, seed: u32) -> Sample {
+  var rng = random.new(seed +% 2), made = self
+  for i in 0..made.drawing.holes.size {
+    callout = made.callout_of(i)
+    highest_start = callout.max_diameter - callout.min_rework_range
+    room = max(highest_start - made.measurements.holes[i].diameter, 0)
+    min_cut = [rng.between(0, room), room, room + 1][rng.below(3)]
+    made.drawing.holes[i].callout = Callout { ..callout, min_cut }
+  }
+
+  made
+}
+
 fn Sample.callout_of(self, i: Int) -> Callout {
   @drawing.holes[i].callout else panic("every sample hole has its own callout")
 }
 
-// Runs the test on the part with and without least rework ranges, and with and without boring.
+// Runs the test on the part with and without each of least rework ranges, boring and least cuts.
 fn either_way(make: fn(u32) -> Sample, seed: u32) -> Sample {
-  plain = make(seed)
-  made = if each(false, true) { plain.with_rework_ranges(seed) } else { plain }
-  if each(false, true) { made.with_boring(seed) } else { made }
+  var made = make(seed)
+  if each(false, true) { made = made.with_rework_ranges(seed) }
+  if each(false, true) { made = made.with_boring(seed) }
+  if each(false, true) { made = made.with_least_cuts(seed) }
+  made
 }
 
 // A point's distance from the center, and its angle from the clocking feature.
@@ -238,7 +255,8 @@ fn Sample.outcome_at(self, degrees: F64) -> Outcome {
       + if callout.earns_bonus { F64(20 - callout.min_rework_range) } else { 0.0 }
     is_bad = diameter < 500 or margin_now < 0.0
     is_borable = can_bore(callout, diameter, whole((error - 1e-9).ceil()))
-    if diameter > 520 or (is_bad and margin_if_cut < 0.0 and not is_borable) {
+    is_enlargeable = margin_if_cut >= 0.0 and can_cut(callout, diameter)
+    if diameter > 520 or (is_bad and not is_enlargeable and not is_borable) {
       outcome.lost += 1
     } else if is_bad {
       outcome.cut += 1
@@ -258,21 +276,23 @@ fn Outcome.verdict(self) -> Verdict {
 type Rank = (Int, Int, Int, Int)
 
 fn Sample.rank(self, errors: [Int]) -> Rank {
-  var lost = 0, cut = 0, bored = 0, tightest = Int.max_value(), worst_miss = 0
+  var lost = 0, cut = 0, bored = 0, tightest = Int.max_value(), worst_miss = Int.min_value()
   for i, error in errors {
     callout = @callout_of(i)
     size = min(@measurements.holes[i].diameter, callout.max_diameter)
     is_undersized = size < callout.min_diameter
     if_cut = margin_at(callout, callout.max_diameter - callout.min_rework_range, error)
     margin = if is_undersized { if_cut } else { margin_at(callout, size, error) }
-    if margin < 0 and if_cut < 0 and can_bore(callout, size, error) {
+    is_bad = is_undersized or margin < 0
+    is_enlargeable = if_cut >= 0 and can_cut(callout, size)
+    if is_bad and not is_enlargeable and can_bore(callout, size, error) {
       cut += 1
       bored += 1
       tightest = min(tightest, spare_if_bored(callout, size, error))
-    } else if margin < 0 and if_cut < 0 {
+    } else if is_bad and not is_enlargeable {
       lost += 1
       worst_miss = max(worst_miss, -margin)
-    } else if is_undersized or margin < 0 {
+    } else if is_bad {
       cut += 1
       tightest = min(tightest, if_cut)
     } else {
@@ -288,12 +308,19 @@ fn margin_at(callout: Callout, size: Int, error: Int) -> Int {
   callout.position_tolerance + bonus - error
 }
 
+// The range that the least cut leaves is wide enough.
+fn can_cut(callout: Callout, size: Int) -> Bool {
+  callout.max_diameter - (size + callout.min_cut) >= callout.min_rework_range
+}
+
 // Tries the longest move that the narrowest range could take in, since a shorter one gains nothing.
 fn can_bore(callout: Callout, size: Int, error: Int) -> Bool {
   allowance = 2 * ((callout.boring_accuracy else return false) + 1)
   start = callout.max_diameter - callout.min_rework_range
   move = min((error + 1) / 2, (start - size - allowance) / 2)
-  move >= 1 and margin_at(callout, start, max(error - 2 * move, 0) + allowance) >= 0
+  move >= 1
+    and can_cut(callout, size)
+    and margin_at(callout, start, max(error - 2 * move, 0) + allowance) >= 0
 }
 
 // How much more position error the hole could have, and still be saved.
@@ -468,7 +495,8 @@ fn Sample.expect_safe_aim(self, report: Report, i: Int, aim: Aim, datums: Datums
 
 test "wherever a bore lands near either aim, it takes in the old hole, and passes" {
   seed = u32(each(0..600))
-  made = each(sample(seed), casing(seed), jumble(seed)).with_boring(seed)
+  boring = each(sample(seed), casing(seed), jumble(seed)).with_boring(seed)
+  made = if each(false, true) { boring.with_least_cuts(seed) } else { boring }
   report = made.report()
   for i, reported in report.holes {
     is_bore = reported.judgment.finding is :bore(_)
@@ -520,4 +548,21 @@ test "with boring permitted, each kind of part often has a bore, and is often sa
   bored = reports.filter(report => report.holes.any(each => each.judgment.finding is :bore(_)))
   expect bored.size >= 30
   expect bored.count(report => report.verdict == :rework) >= 10
+}
+
+test "least cuts often change a part's rotation, its verdict, and its ranges alone" {
+  kind = each(0..3)
+  var turned = 0, held = 0, raised = 0
+  for i in 0..400 {
+    seed = u32(i)
+    made = [sample(seed), casing(seed), jumble(seed)][kind].with_boring(seed)
+    (before, after) = (made.report(), made.with_least_cuts(seed).report())
+    if after.alignment != before.alignment { turned += 1 }
+    if after.verdict != before.verdict { held += 1 }
+    if after.verdict == :rework and after.alignment == before.alignment and after != before {
+      raised += 1
+    }
+  }
+
+  expect turned >= 10 and held >= 10 and raised >= 3
 }
