@@ -114,6 +114,14 @@ spec fn is_good_after_rework(callout: Callout, judgment: Judgment) -> Bool {
   }
 }
 
+spec fn offers_nothing_below(finding: Finding, size: Int) -> Bool {
+  match finding {
+    :enlarge(rework) => rework.min_diameter >= size
+    :bore(bore) => bore.min_diameter >= size
+    :pass | :oversized | :out_of_position => true
+  }
+}
+
 // Fails with a Mismatch, and gives no verdict, unless the measurements cover exactly the
 // drawing's holes, and its clocking feature if it has one, at the drawn distance within tolerance.
 pub fn inspect(drawing: Drawing, measurements: Measurements) -> Report fails Mismatch {
@@ -246,6 +254,20 @@ pub fn inspect(drawing: Drawing, measurements: Measurements) -> Report fails Mis
         (drawn.callout else drawing.callout).boring_accuracy is not none
           and bore.max_diameter - bore.min_diameter
             >= (drawn.callout else drawing.callout).min_rework_range
+      }
+    }
+  }
+
+  // Whatever the verdict, no range asks for a lighter cut than its hole's own callout allows.
+  claim if succeeds {
+    every i, drawn in drawing.holes {
+      every measured in measurements.holes {
+        if measured.id == drawn.id {
+          offers_nothing_below(
+            result.holes[i].judgment.finding,
+            measured.diameter + (drawn.callout else drawing.callout).min_cut,
+          )
+        }
       }
     }
   }

@@ -83,6 +83,7 @@ pub spec fn is_good_if_moved(
   1 <= move
     and 2 * move <= position_error + 1
     and size >= diameter + 2 * move + allowance
+    and size >= diameter + callout.min_cut
     and conforms(callout, size, max(position_error - 2 * move, 0) + allowance)
 }
 
@@ -202,10 +203,10 @@ pub fn judge(callout: Callout, diameter: Diameter, position_error: PositionError
       and callout.min_diameter <= rework.min_diameter <= rework.max_diameter <= callout.max_diameter
   }
 
-  // It offers exactly the diameters at which the hole would pass.
+  // It offers exactly the diameters that leave the least cut, and at which the hole would pass.
   claim if result.finding is :enlarge(rework) {
     every size: Int {
-      conforms(callout, size, position_error)
+      (size >= diameter + callout.min_cut and conforms(callout, size, position_error))
         == (rework.min_diameter <= size <= rework.max_diameter)
     }
   }
@@ -215,10 +216,11 @@ pub fn judge(callout: Callout, diameter: Diameter, position_error: PositionError
     rework.max_diameter - rework.min_diameter >= callout.min_rework_range
   }
 
-  // A hole is moved or given up only if no range of that width would save it about its own center.
+  // A hole is moved or given up only if no range that has that width and leaves the least cut would
+  // save it about its own center.
   claim if result.finding is :bore(_) | :oversized | :out_of_position {
     every size: Int {
-      size < diameter or not can_bore_from(callout, size, position_error)
+      size < diameter + callout.min_cut or not can_bore_from(callout, size, position_error)
     }
   }
 
@@ -287,5 +289,30 @@ pub fn judge(callout: Callout, diameter: Diameter, position_error: PositionError
     position_error,
     bonus: callout.bonus(diameter),
     position_margin: callout.allowed_error(diameter) - position_error,
+  }
+}
+
+// A least cut only ever raises a range's start, or takes the range away where that leaves it too
+// narrow. All else is as it would be without one, but that a bore may move further.
+pub proof fn least_cut_only_raises_ranges(
+  callout: Callout,
+  diameter: Diameter,
+  error: PositionError,
+) {
+  spec judged = judge(callout, diameter, error)
+  spec without = judge(Callout { ..callout, min_cut: 0 }, diameter, error)
+  spec least = diameter + callout.min_cut
+
+  claim Judgment { ..judged, finding: without.finding } == without
+  claim match without.finding {
+    :enlarge(_) | :bore(_) if callout.max_diameter - least < callout.min_rework_range =>
+      judged.finding is :out_of_position
+    :enlarge(before) =>
+      judged.finding == :enlarge(Rework { ..before, min_diameter: max(before.min_diameter, least) })
+    :bore(before) => judged.finding is :bore(after)
+      and after.move >= before.move
+      and after.min_diameter == max(before.min_diameter, least)
+      and after.max_diameter == before.max_diameter
+    else => judged.finding == without.finding
   }
 }

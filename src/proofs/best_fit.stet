@@ -18,7 +18,8 @@ spec fn highest_start(pair: Pair) -> Int {
 // It's in position as it is, or throughout the highest range that it could be enlarged to.
 spec fn keeps_center(pair: Pair, errors: Errors) -> Bool {
   is_uncut(pair, errors)
-    or hole.can_bore_from(pair.callout, highest_start(pair), error_of(pair, errors))
+    or (highest_start(pair) >= pair.diameter + pair.callout.min_cut
+      and hole.can_bore_from(pair.callout, highest_start(pair), error_of(pair, errors)))
 }
 
 // It can't keep its center, but the longest move that fits the highest range saves it.
@@ -95,7 +96,8 @@ spec fn is_good(pair: Pair, errors: Errors) -> Bool {
 }
 
 spec fn can_be_made_good(pair: Pair, errors: Errors) -> Bool {
-  is_good(pair, errors) or any size in pair.diameter..=pair.callout.max_diameter {
+  least = pair.diameter + pair.callout.min_cut
+  is_good(pair, errors) or any size in least..=pair.callout.max_diameter {
     hole.can_bore_from(pair.callout, size, error_of(pair, errors))
       or any move in 1..=error_of(pair, errors) {
         hole.can_move_from(pair.callout, pair.diameter, error_of(pair, errors), move, size)
