@@ -33,13 +33,21 @@ fn main() {
     Console.print("{e}")
   }
 
-  var boring = drawing
+  var boring = copy drawing
   boring.callout.earns_bonus = false
   boring.callout.boring_accuracy = 4
   for hole in acceptance.inspect(boring, measurements).holes {
     if hole.judgment.finding is :bore(bore) {
       Console.print(describe(bore, hole.bore_as_measured))
       Console.print(describe(bore, hole.bore_on_datums))
+    }
+  }
+
+  var cutting = drawing
+  cutting.callout.min_cut = 40
+  for hole in acceptance.inspect(cutting, measurements).holes {
+    if hole.judgment.finding is :enlarge(rework) {
+      Console.print("{hole.id} from {rework.min_diameter} to {rework.max_diameter}")
     }
   }
 }
@@ -52,4 +60,6 @@ rework, with a position margin of -36
 hole H1 wasn't measured
 34 toward (366566, 300379), from 8099 to 8100
 34 toward (-291325, -291464), from 8099 to 8100
+H3 from 8028 to 8100
+H6 from 8061 to 8100
 END

@@ -54,6 +54,16 @@ expect_verdict pilots.json 3 0
 [ "$(grep -c '^Bore .* as measured$' report)" = 20000 ] \
   || { echo "pilots.json: expected an aim for every hole"; exit 1; }
 
+# A least cut raises every one of those ranges, until it leaves them no room.
+sed 's/"earns_bonus"/"min_cut": 310, &/' drawing.json > cutting.json
+mv cutting.json drawing.json
+expect_verdict pilots.json 3 0
+[ "$(grep -c ' off center to 810\.\.810$' report)" = 20000 ] \
+  || { echo "pilots.json: expected every range to leave the least cut"; exit 1; }
+sed 's/"min_cut": 310/"min_cut": 311/' drawing.json > cutting.json
+mv cutting.json drawing.json
+expect_verdict pilots.json 4 0
+
 # A report that was lost mustn't look like a verdict.
 if [ -w /dev/full ]; then
   code=0
