@@ -81,6 +81,7 @@ Both files are JSON, and examples/ has samples. Every length is a whole number o
 | `clocking_distance_tolerance` | How far the measured distance from center to clocking feature may be from the drawn one, either way. Beyond that, the part gets no verdict. It's 1000 if left out, and ignored if there's no clocking feature |
 | `callout` | `min_diameter`, `max_diameter`, `position_tolerance` (a diameter) and `earns_bonus`, which is true for a tolerance at maximum material condition |
 | `callout.min_rework_range` | The room to leave for boring error. A hole is offered rework only if the range's upper end less its lower end is at least this. It can be up to `max_diameter` less `min_diameter`, and is 0 if left out, in a hole's own callout too |
+| `callout.min_cut` | The least by which a cut must increase a hole's diameter. No range starts below the measured diameter plus this, and a hole that fails is "out of position" if that leaves no range, or one narrower than `min_rework_range`. It's 0 if left out, in a hole's own callout too |
 | `callout.boring_accuracy` | How far a bore's center may land from where it's aimed. If it's left out, holes keep their centers. A hole's own callout doesn't inherit it |
 | `holes` | Each hole's `id`, `x` and `y`, and its own `callout` if it differs from the pattern's |
 
@@ -126,16 +127,22 @@ as computed:
 - A hole passes exactly when its size is within limits and its position error is within its
   tolerance plus any bonus. An oversized hole never passes, and always sends the part to review.
 - Rework only makes a hole larger, and stays within the size limits. Enlarging a hole about its
-  center offers exactly the diameters that pass under that alignment.
+  center offers exactly the diameters that pass under that alignment, and that exceed the old one by
+  at least `min_cut`.
+- No range of either kind starts below the hole's measured diameter plus its callout's `min_cut`,
+  whatever the verdict. Under the same alignment, `min_cut` changes nothing about a hole but to
+  raise its range's start that far, and perhaps lengthen its move, or to give the hole up if the
+  range would then be too narrow.
 - A hole is bored off center only if its callout permits that, and enlarging can't save it. The bore
   offers exactly the diameters that pass with the error that its move leaves, and that exceed the
-  old one by at least twice the move plus the allowance. No move has a wider range, or is longer
-  with one as wide.
+  old one both by at least `min_cut` and by at least twice the move plus the allowance. No move has
+  a wider range, or is longer with one as wide.
 - Just the bores have aims, and each is worked out for its own hole and move under the shared
   alignment. Where the aims come out is only tested.
-- No range is narrower than its callout asks, and a hole is given up only if no range of that width
-  would save it, about its center or after any permitted move. A part is only sent to rework if that
-  leaves every hole good, counting a bored hole's error as NOTES.md does.
+- No range is narrower than its callout asks, and a hole is given up only if no range that has that
+  width and leaves `min_cut` would save it, about its center or after any permitted move. A part is
+  only sent to rework if that leaves every hole good, counting a bored hole's error as NOTES.md
+  does.
 - Each hole's bonus and margins are exact, and the part's two margins are the least of its holes'.
 - A part is accepted exactly when every hole passes, which is when neither least margin is negative.
   It goes to review exactly when a hole is given up.
@@ -145,8 +152,8 @@ as computed:
 The choice of rotation is proved only in part. The search gives each rotation a score, and for any
 number of holes, it's proved that a higher score means fewer holes that rework can't bring into
 position, or as many and fewer to cut, or as many of both and fewer to bore off center. So the
-highest score passes a part, or saves it with wide enough ranges, if any other would. That the
-search finds the highest is only tested.
+highest score passes a part, or saves it with wide enough ranges that leave `min_cut`, if any other
+would. That the search finds the highest is only tested.
 
 These are only tested:
 - The geometry, which uses floating point: aligning to the datums, computing position errors, and
@@ -156,9 +163,9 @@ These are only tested:
 - That the rotation is the best one, so that no part is reworked or held needlessly, and the widest
   margin is left. A model tries many rotations, and checks the order of preference in NOTES.md for
   every verdict. It's run on small rings, on casings of 24 to 200 holes, and on parts that are
-  nothing like their drawings, up to 10 m, with and without least rework ranges, and with and
-  without boring off center. Reworked parts are inspected again. The best position margin is
-  compared with the model's on the same parts.
+  nothing like their drawings, up to 10 m, with and without each of least rework ranges, boring off
+  center and least cuts. Reworked parts are inspected again. The best position margin is compared
+  with the model's on the same parts.
 - That an inspection never crashes or hangs. The proofs cover those that finish.
 - Reading the files, the wording and the distances in a refusal, printing the report, and the exit
   codes.
