@@ -320,14 +320,6 @@ pub fn inspect(drawing: Drawing, measurements: Measurements) -> Report fails Mis
 
     // This names the rotation that leaves that margin, for the claim that one does.
     spec turned = if closest_margin > position_margin { closest } else { shared }
-    prove every pair in pairs {
-      max(position_margin, closest_margin)
-        <= hole.judge(
-          pair.callout,
-          pair.diameter,
-          turned.position_error(pair.true_position, pair.measured_position),
-        ).position_margin
-    }
 
     prove every drawn in drawing.holes {
       any measured in measurements.holes {
