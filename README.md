@@ -118,42 +118,46 @@ pub fn print_rework(drawing: Str, measurements: Str) {
 
 ## What's proved, and what's tested
 
-A part gets a report exactly when each hole is drawn once and measured once, and any clocking
-feature on the drawing was measured at its drawn distance from the center, within the tolerance.
-That's proved, and so are these, of every report, taking the datum alignment and each position error
-as computed:
-- Every hole on the drawing is judged by its own limits and measurement, under one shared alignment.
-  That turns the pattern no further from its datum alignment than the drawing permits.
-- A hole passes exactly when its size is within limits and its position error is within its
-  tolerance plus any bonus. An oversized hole never passes, and always sends the part to review.
-- Rework only makes a hole larger, and stays within the size limits. Enlarging a hole about its
-  center offers exactly the diameters that pass under that alignment, and that exceed the old one by
-  at least `min_cut`.
-- No range of either kind starts below the hole's measured diameter plus its callout's `min_cut`,
-  whatever the verdict. Under the same alignment, `min_cut` changes nothing about a hole but to
-  raise its range's start that far, and perhaps lengthen its move, or to give the hole up if the
-  range would then be too narrow.
-- A hole is bored off center only if its callout permits that, and enlarging can't save it. The bore
-  offers exactly the diameters that pass with the error that its move leaves, and that exceed the
-  old one both by at least `min_cut` and by at least twice the move plus the allowance. No move has
-  a wider range, or is longer with one as wide.
-- Just the bores have aims, and each is worked out for its own hole and move under the shared
-  alignment. Where the aims come out is only tested.
-- No range is narrower than its callout asks, and a hole is given up only if no range that has that
-  width and leaves `min_cut` would save it, about its center or after any permitted move. A part is
-  only sent to rework if that leaves every hole good, counting a bored hole's error as NOTES.md
-  does.
-- Each hole's bonus and margins are exact, and the part's two margins are the least of its holes'.
-- A part is accepted exactly when every hole passes, which is when neither least margin is negative.
-  It goes to review exactly when a hole is given up.
-- Just the reports for review have a best position margin. It's never below the least one, and one
-  permitted rotation really leaves that much on every hole. That none leaves more is only tested.
+The proofs take the alignment to the datums and each hole's position error as given, since that
+geometry is only tested. What they say of a hole holds at the rotation in its report. That no other
+rotation would do better is proved only in part, as described below.
 
-The choice of rotation is proved only in part. The search gives each rotation a score, and for any
-number of holes, it's proved that a higher score means fewer holes that rework can't bring into
-position, or as many and fewer to cut, or as many of both and fewer to bore off center. So the
-highest score passes a part, or saves it with wide enough ranges that leave `min_cut`, if any other
-would. That the search finds the highest is only tested.
+These are proved of the part:
+- It gets a report exactly when each hole is drawn once and measured once, and any clocking feature
+  on the drawing was measured at its drawn distance from the center, within the tolerance.
+- Every hole is judged by its own limits and measurement, under one shared alignment. That turns the
+  pattern no further from its datums than the drawing permits.
+- It's accepted exactly when every hole passes, which is when neither least margin is negative. It
+  goes to review exactly when a hole is oversized or out of position.
+- It's sent to rework only if the suggested cuts leave every hole good. For a bore off center, that
+  goes by the error that NOTES.md says its move leaves.
+- Each hole's bonus and margins follow exactly from its size and position error, and the part's two
+  margins are the least of its holes'.
+- Only reports for review have a best position margin, and they all do. It's never below the least
+  position margin, and one permitted rotation really leaves that much on every hole. That none
+  leaves more is only tested.
+
+These are proved of each hole, whatever the verdict:
+- It passes exactly when its size is within limits and its position error is within its tolerance
+  plus any bonus. An oversized hole never passes, and is never offered a cut.
+- Every rework range makes the hole larger, stays within the size limits, is at least
+  `min_rework_range` wide, and starts at least `min_cut` above the measured diameter.
+- A range for enlarging has exactly the diameters that leave `min_cut` and would pass, if the cut
+  keeps the hole's center.
+- It's bored off center only if its callout permits that, and enlarging has no range that's wide
+  enough. The bore's range has exactly the diameters that leave `min_cut` and meet NOTES.md's rule
+  for its move. No other move has a wider range, and no longer move has one as wide.
+- Every bore has its aims, worked out from its own hole and move, and no other hole has any. Where
+  the aims come out is only tested.
+- It's called out of position only if no such range would save it, by enlarging or by any permitted
+  bore. So a well-placed hole is called that too, if it's undersized and has no room for `min_cut`.
+- At the same rotation, `min_cut` can only raise a range's start, lengthen a bore's move, or put the
+  hole out of position because its range is then too narrow or gone.
+
+To choose the rotation, a search gives each one a score. For any number of holes, it's proved that a
+higher score means fewer holes that rework can't bring into position, then fewer to cut, and then
+fewer to bore off center. So if any rotation would pass a part, or let rework save it, so does the
+one with the highest score. That the search finds the highest score is only tested.
 
 These are only tested:
 - The geometry, which uses floating point: aligning to the datums, computing position errors, and
