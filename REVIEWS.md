@@ -1,5 +1,65 @@
 # Reviews
 
+## 2027-01-09, at 560ec34: one bug
+
+### The bug: a part that's cut just as told can then go to review
+Lengths are in micrometers. The drawing has its center at (0, 0), its clocking feature at
+(0, 380000), and a rotation of 0.02. The callout is 8000..8100, with a position tolerance of 200, a
+bonus, and a `min_cut` of 20. H1 to H4 are at (1200000, 0), (0, 1200000), (-1200000, 0) and
+(0, -1200000).
+
+**Input.** The center is measured at (0, 0), the clocking feature at (20, 380000), H1 at
+(1200145, 1), H2 at (20, 1200120), and H3 and H4 as drawn, all at 8020. That gets rework, at a turn
+of -0.003063: H1 has an error of 290 and is enlarged to 8090..8100, and H2 has 244 and is enlarged
+to 8044..8100. Now inspect it again, with H1 at 8090, H2 at 8044, and nothing else changed.
+
+**The right answer** is accept. Both holes are in the ranges that were offered, and at the first
+report's own turn, every hole passes. By NOTES.md's rule 5, suggested rework makes the hole pass,
+and by rule 6, a part isn't held if a permitted rotation would pass it. (If the owner doesn't want
+that turn to count, then the first report was wrong to offer 8090.)
+
+**The program** says engineering review, with exit 4. It turns by -0.002061, calls H1 "out of
+position" with an error of 294, and gives a best position margin of -1. With H1 at 8091, it accepts.
+
+**It also shows without any cut.** Draw the clocking feature at (0, 1200000), and give a position
+tolerance of 220, with no bonus or `min_cut`. Measure the clocking feature at (-1, 1200000), and H1
+to H4 at (1200110, 1), (-11, 1200000), (-1200000, -11) and (11, -1200000). With a rotation of 0, the
+part is accepted. With 0.02, which permits more, it goes to review, with H1 "out of position",
+though that same report gives a best position margin of 0.
+
+**It's rare, and I never saw it accept a bad part.** Of 35,698 simulated reworks on rings with a
+radius of 1.2 or 1.7 m, each cut to the low end of its ranges, 3 then went to review. None of 17,897
+did at 0.4 m, though a part built for it at that size was sent to rework twice. H1's least error
+above is 290 and 0.83 picometers, so this is the difference that the last review saw in five parts.
+It does change verdicts.
+
+### What else was tried
+- 20,000 random parts of 1 to 150 holes, each compared with itself after one change. Without
+  `min_cut`, and then without `boring_accuracy`, each got the same report as from the program built
+  before that field existed. Shuffling the holes changed nothing, and the text agreed with the JSON.
+  More tolerance, more rotation, permission to bore or no `min_cut` never made a verdict worse, and
+  nor did making only some of the cuts.
+- The same parts turned a quarter on the table, and mirrored with their drawings. No verdict
+  changed. Four best margins differed by 1, on rings of 1.2 and 1.7 m, as in the bug. Rows differed
+  only where the drawing had no clocking feature, or two opposite turns tied.
+- Files reached through links, slow pipes and odd names, with a byte-order mark, or in UTF-16, and
+  `null`, "NaN" and other odd values in fields. Each was read rightly or refused with exit 2.
+- Signals while reading, working and writing, too little memory, and a closed or limited output.
+  None ended with a verdict's exit code.
+- From another project: inputs and a report saved as JSON and read back, 200 calls as tasks, and
+  values built directly at the limits.
+
+### For the owner to decide
+These follow NOTES.md, and use the last review's drawing, below. Its four questions are still open.
+
+1. **Should an oversized hole have a say in the rotation?** With a rotation of 1, and H1 measured at
+   (400000, 280) and 8101, the pattern turns to bring H1 into position, though no cut can save it.
+   So H2 to H4, which are exactly as drawn, show a margin of -61 and "enlarge to 8081..8100". In a
+   tie, another hole can even be called "out of position" for the oversized one's sake.
+2. **Should a measured clocking feature at the center be ignored, if the drawing has none?**
+   NOTES.md says both that it's ignored and that it's refused. The program refuses it, with exit 2,
+   so an export that fills an unused clocking feature with (0, 0) can get a good part no verdict.
+
 ## 2027-01-09, at ecda91f: no bug found
 
 ### What was tried
