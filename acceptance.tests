@@ -448,3 +448,76 @@ test "a part is judged just when its tolerance covers how far off its clocking f
     expect not is_judged(drawn, measured, too_little)
   }
 }
+
+// Four holes on the axes, and a clocking feature on the y axis.
+data Cross { drawing: Drawing, measurements: Measurements }
+
+// Everything is measured just as it's drawn.
+fn Cross.new(span: Int, max_rotation_degrees: RotationLimit, callout: Callout) -> Cross {
+  var drawn = List<DrawnHole>(), measured = List<MeasuredHole>()
+  for i, (x, y) in [(span, 0), (0, span), (-span, 0), (0, -span)] {
+    drawn.push(DrawnHole { id: "H{i + 1}", x, y })
+    measured.push(MeasuredHole { id: "H{i + 1}", x, y, diameter: 8020 })
+  }
+
+  datums = Datums { center: Point { x: 0, y: 0 }, clocking: Point { x: 0, y: 380_000 } }
+  Cross {
+    drawing: Drawing { datums, max_rotation_degrees, callout, holes: drawn },
+    measurements: Measurements { datums, holes: measured },
+  }
+}
+
+// Says where the clocking feature and the first few holes were measured.
+fn Cross.measure(edit self, clocking: (Int, Int), holes: [(Int, Int)]) {
+  @measurements.datums.clocking = Point { x: clocking.0, y: clocking.1 }
+  for i, (x, y) in holes {
+    @measurements.holes[i].x = x
+    @measurements.holes[i].y = y
+  }
+}
+
+fn Cross.report(self) -> Report { inspect(@drawing, @measurements) }
+
+fn Cross.enlarge_to_low_ends(edit self) {
+  for i, finding in @report().findings() {
+    if finding is :enlarge(rework) { @measurements.holes[i].diameter = rework.min_diameter }
+  }
+}
+
+// At its best turn, H1's error is 290 and 0.83 picometers.
+test "a part that's cut as told is accepted, though a hole needs most of the picometer" {
+  var cross = Cross(1_200_000, 0.02, Callout { ..bolt_hole, min_cut: 20 })
+  cross.measure((20, 380_000), [(1_200_145, 1), (20, 1_200_120)])
+  expect cross.report().verdict == :rework
+  expect cross.report().findings() is [:enlarge(_), :enlarge(_), :pass, :pass]
+
+  cross.enlarge_to_low_ends()
+  expect cross.report().verdict == :accept
+
+  cross.measurements.holes[0].diameter = 8090
+  cross.measurements.holes[1].diameter = 8044
+  expect cross.report().verdict == :accept
+}
+
+// Here it's 244 and 0.9999 picometers, which only rounding tells from a whole one.
+test "so is one with a hole that needs all of it" {
+  var cross = Cross(1_000_000, 0.02, Callout { ..bolt_hole, min_cut: 20 })
+  cross.measure((8, 380_000), [(1_000_122, 1), (-19, 1_000_115), (-1_000_000, 0), (21, -1_000_000)])
+  expect cross.report().verdict == :rework
+
+  cross.enlarge_to_low_ends()
+  expect cross.report().verdict == :accept
+}
+
+test "a part that's accepted on its datums is still accepted when it may turn" {
+  callout = Callout { ..bolt_hole, position_tolerance: 220, earns_bonus: false }
+  var cross = Cross(1_200_000, each(0.0, 0.02, 180.0), callout)
+  cross.drawing.datums.clocking = Point { x: 0, y: 1_200_000 }
+  cross.measure((-1, 1_200_000), [
+    (1_200_110, 1),
+    (-11, 1_200_000),
+    (-1_200_000, -11),
+    (11, -1_200_000),
+  ])
+  expect cross.report().verdict == :accept
+}
