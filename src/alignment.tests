@@ -1,4 +1,5 @@
 import random
+import ./arcs { WeightedArc }
 
 fn at(x: Int, y: Int) -> Point { Point { x, y } }
 
@@ -87,6 +88,42 @@ test "a hole fits at both ends of its arc, and not just beyond them" (seed: u32)
     turn = arc.middle + share * arc.half_width
     turned = Alignment { ..datum_alignment, pattern_rotation_degrees: turn }
     expect turned.position_error(at(x, y), measured_position) == error
+  }
+}
+
+// Asks the search itself whether this arc includes this turn.
+fn is_found_in(arc: Arc, turn: F64) -> Bool {
+  just_there = Arc { middle: turn, half_width: 0.0 }
+  both = [arc, just_there].map(each => WeightedArc { arc: each, weight: 1 })
+  arcs.heaviest_overlap(both, 180.0).weight == 2
+}
+
+test "a hole is judged to fit at just the turns where the search finds it, to the last bit" {
+  var rng = random.new(u32(each(0..2000)))
+  scale = 10.pow(rng.between(1, 7))
+  wanted = at(rng.between(-scale, scale), rng.between(-scale, scale))
+  actual = at(rng.between(-scale, scale), rng.between(-scale, scale))
+  on_datums = Alignment {
+    ..to_datums(clocked_on_x, clocked_on_x),
+    datum_rotation_degrees: 360.0 * rng.float() - 180.0,
+  }
+
+  // It's allowed the error that it has at some turn, which is often its best one.
+  toward = on_datums.turns_that_fit(wanted, actual, 2 * scale)?.middle else 0.0
+  somewhere = [toward, 360.0 * rng.float() - 180.0][rng.below(2)]
+  allowed =
+    Alignment { ..on_datums, pattern_rotation_degrees: somewhere }.position_error(wanted, actual)
+  arc = on_datums.turns_that_fit(wanted, actual, allowed) else panic("it fits at that turn")
+  expect is_found_in(arc, somewhere)
+
+  for around in [-360.0, 0.0, 360.0] {
+    for end in [arc.middle + around - arc.half_width, arc.middle + around + arc.half_width] {
+      if end.abs() >= 180.0 { continue }
+      for turn in [end.nextafter(-180.0), end, end.nextafter(180.0)] {
+        turned = Alignment { ..on_datums, pattern_rotation_degrees: turn }
+        expect (turned.position_error(wanted, actual) <= allowed) == is_found_in(arc, turn)
+      }
+    }
   }
 }
 

@@ -155,6 +155,45 @@ fn jumble(seed: u32) -> Sample {
   }
 }
 
+// A ring of 1 to 10 m with holes on the axes, where rounding decides. A hole that's `aside` of its
+// axis is further out by a tiny amount. That adds about a picometer to the least error of the first
+// hole, and often so nearly one that floating point can't tell if it's more or less.
+fn knife_edge(seed: u32) -> Sample {
+  var rng = random.new(seed)
+  aside = rng.between(1, 3)
+  radius = aside * aside * [1_000_000, rng.between(900_000, 1_100_000)][rng.below(2)]
+    + rng.between(-200, 200)
+  callout = Callout {
+    min_diameter: 8000,
+    max_diameter: 8100,
+    position_tolerance: 200,
+    earns_bonus: true,
+    min_cut: [0, 20][rng.below(2)],
+  }
+
+  var holes = List<Hole>()
+  for i, (x, y) in [(1, 0), (0, 1), (-1, 0), (0, -1)] {
+    outward = if i == 0 { [110, rng.between(111, 150)][rng.below(2)] } else { rng.below(125) }
+    ahead = if i == 0 { aside } else { rng.between(-25, 25) }
+    holes.push(Hole {
+      callout,
+      wanted: Point { x: radius * x, y: radius * y },
+      actual: Point {
+        x: (radius + outward) * x - ahead * y,
+        y: (radius + outward) * y + ahead * x,
+      },
+      diameter: 8020,
+    })
+  }
+
+  // Half of the time, the datums alone put the first hole at its best.
+  center = Point { x: 0, y: 0 }
+  askew = [aside, rng.between(-60, 60)][rng.below(2)]
+  drawn = Datums { center, clocking: Point { x: radius, y: 0 } }
+  measured = Datums { center, clocking: Point { x: radius, y: askew } }
+  Sample([0.0, 0.02, 180.0][rng.below(3)], drawn, measured, holes)
+}
+
 fn clocking_distance(datums: Datums) -> F64 {
   clocking = datums.clocking else panic("every sample has a clocking feature")
   seen_from(datums, clocking.x, clocking.y).0
@@ -439,26 +478,59 @@ test "and on a part that's nothing like its drawing" {
   made.expect_best_margin(made.drawing.max_rotation_degrees, 1000)
 }
 
-test "a part is accepted after its rework, at either end of the suggested ranges" (seed: u32) {
-  var made = either_way(_ => each(sample(seed), casing(seed), jumble(seed)), seed)
-  var rng = random.new(seed)
-  report = made.report()
+// If the part is for rework, this cuts each hole to the size that's picked from its range, lands
+// each bore anywhere within its accuracy, and inspects the part again.
+fn Sample.expect_accepted_once_cut(self, seed: u32, pick: fn(Int, Int) -> Int) {
+  report = @report()
   if report.verdict != :rework { return }
 
+  var rng = random.new(seed), cut = copy @measurements
   for i, reported in report.holes {
     if reported.judgment.finding is :enlarge(rework) {
-      sizes = [rework.min_diameter, rework.max_diameter]
-      made.measurements.holes[i].diameter = sizes[rng.below(2)]
+      cut.holes[i].diameter = pick(rework.min_diameter, rework.max_diameter)
     } else if reported.judgment.finding is :bore(bore) {
-      // A file couldn't describe a hole that's bored beyond the largest coordinate.
       aim = reported.bore_as_measured else panic("a bore has an aim")
-      (x, y) = (Coordinate.of(aim.x) else return, Coordinate.of(aim.y) else return)
-      diameter = [bore.min_diameter, bore.max_diameter][rng.below(2)]
-      made.measurements.holes[i] = MeasuredHole { id: reported.id, x, y, diameter }
+      accuracy = @callout_of(i).boring_accuracy else panic("only a callout permits a bore")
+      stray_x = rng.between(-accuracy, accuracy)
+      stray_y = rng.between(-1, 1) * (accuracy * accuracy - stray_x * stray_x).isqrt()
+
+      // A file couldn't describe a hole that's bored beyond the largest coordinate.
+      x = Coordinate.of(aim.x + stray_x) else return
+      y = Coordinate.of(aim.y + stray_y) else return
+      diameter = pick(bore.min_diameter, bore.max_diameter)
+      cut.holes[i] = MeasuredHole { id: reported.id, x, y, diameter }
     }
   }
 
-  expect made.report().verdict == :accept
+  expect inspect(@drawing, cut).verdict == :accept
+}
+
+test "a part is accepted after its rework, anywhere in the suggested ranges" (seed: u32) {
+  made = either_way(_ => each(sample(seed), casing(seed), jumble(seed)), seed)
+  var rng = random.new(seed +% 3)
+  made.expect_accepted_once_cut(seed, (low, high) => [low, high][rng.below(2)])
+  made.expect_accepted_once_cut(seed, (low, high) => rng.between(low, high))
+}
+
+test "so is one where rounding decides" {
+  seed = u32(each(0..2000))
+  knife_edge(seed).expect_accepted_once_cut(seed, (low, _) => low)
+}
+
+// The turn that a report gives is the least that its drawing needed to permit.
+test "permitting more rotation never makes a verdict or a best margin worse" {
+  seed = u32(each(0..1000))
+  var made = each(knife_edge(seed), sample(seed).with_boring(seed))
+  needed = made.report().alignment.pattern_rotation_degrees.abs()
+  reports = [0.0, needed, 0.02, 180.0].sorted_by(limit => limit).map(limit => {
+    inspect(Drawing { ..made.drawing, max_rotation_degrees: limit }, made.measurements)
+  })
+
+  for i in 1..reports.size {
+    expect Int(reports[i].verdict) <= Int(reports[i - 1].verdict)
+    best = reports[i].best_position_margin else continue
+    expect best >= reports[i - 1].position_margin
+  }
 }
 
 // Where a point lies when the part is turned this far from its datums, with the clocking feature on
