@@ -26,6 +26,9 @@ None.
    gets the answers that it would if boring off center didn't exist.
 10. A drawing without `min_cut`, or with 0, gets the answers that it would if there were no such
     field.
+11. A part that's cut as its report for rework says, to any diameters in its ranges, is then
+    accepted.
+12. Permitting more rotation never makes a verdict worse.
 
 ## Other rules
 - A drawing has one pattern. Patterns that may turn separately are inspected separately.
@@ -71,7 +74,8 @@ None.
   Boring off center doesn't shorten a miss.
 - In choosing the rotation, an oversized hole counts as one of the largest size.
 - Position error is rounded up to a whole micrometer, after one picometer is forgiven for
-  floating-point rounding. That's why lengths are limited to 10 m.
+  floating-point rounding. That's why lengths are limited to 10 m. The same picometer is forgiven in
+  choosing the rotation.
 - An undersized hole has no bonus, and an oversized one has only that of the largest size.
 - A report for engineering review still shows which holes could be enlarged or bored, and where, but
   says not to cut. It shows the rotation chosen above, so that one stray hole doesn't make the good

@@ -31,6 +31,10 @@ H8        8029         29         71        36     29     193  pass
 the true position. `margin` is the tolerance plus the bonus, less that error. `--json` prints the
 same report as JSON.
 
+A position error is rounded up to a whole micrometer, after a picometer is forgiven, so a hole
+that's exactly on its limit passes. The rotation is chosen by those same rounded errors. So
+permitting more of it never makes a verdict worse, and rounding leaves no exception to that.
+
 A report for review is turned to lose the fewest holes, which can make the others look worse than
 they need to. So it has one more line, which is `best_position_margin` in JSON:
 
@@ -161,15 +165,17 @@ one with the highest score. That the search finds the highest score is only test
 
 These are only tested:
 - The geometry, which uses floating point: aligning to the datums, computing position errors, and
-  finding the turns at which a hole fits. Errors are compared with exact arithmetic, at many angles.
+  finding the turns at which a hole fits. Errors are compared with exact arithmetic, at many angles,
+  and a hole is judged to fit at just the turns that the search finds, to the last bit.
+- That a part that's cut as told is then accepted, and that more rotation never hurts. Both are also
+  tried on parts that pass or fail by less than a picometer.
 - That each aim is the nearest whole point to the exact one, and that a bore that lands within its
   accuracy of either aim takes in the old hole, and passes under the shared alignment.
 - That the rotation is the best one, so that no part is reworked or held needlessly, and the widest
   margin is left. A model tries many rotations, and checks the order of preference in NOTES.md for
   every verdict. It's run on small rings, on casings of 24 to 200 holes, and on parts that are
   nothing like their drawings, up to 10 m, with and without each of least rework ranges, boring off
-  center and least cuts. Reworked parts are inspected again. The best position margin is compared
-  with the model's on the same parts.
+  center and least cuts. The best position margin is compared with the model's on the same parts.
 - That an inspection never crashes or hangs. The proofs cover those that finish.
 - Reading the files, the wording and the distances in a refusal, printing the report, and the exit
   codes.

@@ -315,7 +315,7 @@ pub fn inspect(drawing: Drawing, measurements: Measurements) -> Report fails Mis
     closest_margin = pairs.map(pair => judge_pair(pair, closest).position_margin).min()
       else panic("a drawing has at least one hole")
 
-    // The search forgives less rounding than a judgment does, so the rotation shown may beat it.
+    // That the search finds the best is only tested, so this is what proves it's no worse.
     best_position_margin = max(position_margin, closest_margin)
 
     // This names the rotation that leaves that margin, for the claim that one does.

@@ -64,15 +64,19 @@ fn Alignment.overlay(
   (offset(@drawn_center, true_position), actual)
 }
 
+// The least whole error for which the pattern's turn is one of `turns_that_fit`. The search goes by
+// those arcs too, so it finds every turn that passes a hole, however the rounding falls.
 pub fn Alignment.position_error(
   self,
   true_position: Point,
   measured_position: Point,
 ) -> PositionError {
   (wanted, actual) = @overlay(true_position, measured_position)
-  error = 2.0 * (actual - wanted).length()
-  (error - rounding_allowance).ceil().to_int(0, 1 << 32)
+  nearest = (2.0 * (actual - wanted).length()).round().to_int(0, 1 << 32)
     else panic("an alignment's angles are finite")
+
+  turns = @turns_that_fit(true_position, measured_position, nearest)
+  if turns is some(arc) and arc.has(@pattern_rotation_degrees) { nearest } else { nearest + 1 }
 }
 
 // The point that's `move` from a hole's center toward its true position, and never past it, in the
@@ -114,19 +118,17 @@ pub fn Alignment.aim_on_datums(
   nearest_aim(@drawn_center, turned(aim, -@pattern_rotation_degrees))
 }
 
-// The further turns, in degrees, after which a hole's position error is at most `allowed_error`.
-// There are none if it's too near the center or too far from it.
+// The pattern's turns from its datums, in degrees, at which a hole's position error is at most
+// `allowed_error`. There are none if it's too near the center or too far from it.
 internal fn Alignment.turns_that_fit(
   self,
   true_position: Point,
   measured_position: Point,
   allowed_error: Int,
 ) -> Arc? {
-  (wanted, actual) = @overlay(true_position, measured_position)
-
-  // This takes half of the allowance, so that a turn that fits exactly is inside the arc, and
-  // `position_error` still passes the arc's very ends.
-  reach = (F64(allowed_error) + rounding_allowance / 2.0) / 2.0
+  on_datums = Alignment { ..self, pattern_rotation_degrees: 0.0 }
+  (wanted, actual) = on_datums.overlay(true_position, measured_position)
+  reach = (F64(allowed_error) + rounding_allowance) / 2.0
   nearest = (wanted.length() - actual.length()).abs()
   farthest = wanted.length() + actual.length()
   if reach < nearest { return none }

@@ -12,6 +12,13 @@ test "position error is twice the distance, rounded up" {
   expect alignment.position_error(at(500, 0), at(600, 1)) == 201
 }
 
+// These errors are 0.91 and 1.11 picometers above a whole number.
+test "one picometer is forgiven, and no more" {
+  alignment = to_datums(clocked_on_x, clocked_on_x)
+  expect alignment.position_error(at(500, 0), at(500 + 1_100_000, 1)) == 2_200_000
+  expect alignment.position_error(at(500, 0), at(500 + 900_000, 1)) == 1_800_001
+}
+
 test "the clocking feature gives a direction, whatever its distance" {
   alignment = to_datums(clocked_on_x, Datums { center: at(70, 30), clocking: at(70, 1234) })
   expect alignment.datum_rotation_degrees == -90.0

@@ -5,6 +5,21 @@ import ./part { RotationLimit }
 // it's the whole circle.
 pub data Arc { middle: F64, half_width: F64 }
 
+// An arc is on the line as it's given, and a whole turn to either side.
+const laps = [-360.0, 0.0, 360.0]
+
+fn Arc.ends(self, lap: F64) -> (F64, F64) {
+  (@middle + lap - @half_width, @middle + lap + @half_width)
+}
+
+// This goes by the very ends that `heaviest_overlap` does, so rounding can't make them disagree.
+pub fn Arc.has(self, angle: F64) -> Bool {
+  @half_width >= 180.0 or laps.any(lap => {
+    (start, end) = @ends(lap)
+    start <= angle % 360.0 <= end
+  })
+}
+
 pub type Weight = Int where it >= 0
 pub data WeightedArc { arc: Arc, weight: Weight }
 
@@ -25,9 +40,8 @@ fn edges_of(arcs: [WeightedArc]) -> List<Edge> {
       continue
     }
 
-    for turn in [-360.0, 0.0, 360.0] {
-      start = arc.middle + turn - arc.half_width
-      end = arc.middle + turn + arc.half_width
+    for lap in laps {
+      (start, end) = arc.ends(lap)
       if start <= 180.0 and end >= -180.0 {
         edges.extend([Edge { angle: start, change: weight }, Edge { angle: end, change: -weight }])
       }

@@ -23,6 +23,13 @@ test "arcs overlap across 180 degrees, and the whole circle counts once" {
   expect overlap == Overlap { angle: -179.0, weight: 3 }
 }
 
+test "an arc has its ends, and any angle that's whole turns from one that it has" {
+  across = Arc { middle: 179.0, half_width: 2.0 }
+  around = 360.0 * F64(each(-3..=3))
+  expect across.has(each(177.0, 180.0, -179.0) + around)
+  expect not across.has(each(176.5, 0.0, -178.5) + around)
+}
+
 test "a total that's too large for an Int is still exact" {
   arcs = List.filled(1000, arc(0.0, 90.0, 1 << 56)) + [arc(40.0, 1.0)]
   expect heaviest_overlap(arcs, 180.0) == Overlap { angle: 40.0, weight: (i128(1000) << 56) + 1 }
