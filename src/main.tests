@@ -565,18 +565,28 @@ test "a least cut raises a range's start only if that's too low" with scenarios 
   })
 }
 
-test "a bore leaves the least cut too, and moves as far as that range allows" with scenarios {
-  (min_cut, earns_bonus, x, finding, aim) = each(
-    ("20", "true", 400160, "25 off center to 8080..8100", "(400135, 0)"),
-    ("70", "true", 400160, "30 off center to 8090..8100", "(400130, 0)"),
-    ("20", "false", 400101, "6 off center to 8042..8100", "(400095, 0)"),
-    ("31", "false", 400101, "10 off center to 8051..8100", "(400091, 0)"),
+test "a bore leaves the least cut on the wall that it moves away from" with scenarios {
+  (min_cut, earns_bonus, x, diameter, finding, aim) = each(
+    ("20", "true", 400160, 8020, "20 off center to 8090..8100", "(400140, 0)"),
+    ("0", "true", 400160, 8020, "25 off center to 8080..8100", "(400135, 0)"),
+    ("40", "true", 400160, 8020, "15 off center to 8100..8100", "(400145, 0)"),
+    ("20", "false", 400101, 8020, "6 off center to 8062..8100", "(400095, 0)"),
+    ("31", "false", 400101, 8020, "6 off center to 8073..8100", "(400095, 0)"),
+    ("20", "true", 400160, 5000, "160 off center to 8000..8100", "(400000, 0)"),
   )
 
   boring = cutting_drawing(min_cut, `, "boring_accuracy": 4`).replace("true", earns_bonus)
   with_tool(() => {
-    outcome = run_on(boring, with_h1(x, 0))
+    outcome = run_on(boring, with_h1(x, 0, diameter))
     expect_bore(outcome, "bore {finding}", "Bore H1 at {aim} as measured, or {aim} on the datums")
+  })
+}
+
+test "a part goes to review if no move leaves the least cut on that wall" with scenarios {
+  boring = cutting_drawing(each("41", "70"), `, "boring_accuracy": 4`)
+  with_tool(() => {
+    held = run_on(boring, with_h1(400160, 0))
+    expect held.exit_code == 4 and held.stdout.contains("-100  out of position\nH2 ")
   })
 }
 
