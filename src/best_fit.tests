@@ -552,7 +552,8 @@ fn Sample.expect_safe_aim(self, report: Report, i: Int, aim: Aim, datums: Datums
 
   // The worst landings are straight away from the old hole, and from the true position. The
   // smallest diameter is the worst for both.
-  expect 2.0 * ((aimed - actual).length() + accuracy) <= F64(bore.min_diameter - measured.diameter)
+  farthest_wall = (aimed - actual).length() + accuracy + F64(measured.diameter) / 2.0
+  expect F64(bore.min_diameter) / 2.0 - farthest_wall >= F64(callout.min_cut) / 2.0
   expect 2.0 * ((aimed - wanted).length() + accuracy)
     <= F64(margin_at(callout, bore.min_diameter, 0))
 
@@ -565,7 +566,7 @@ fn Sample.expect_safe_aim(self, report: Report, i: Int, aim: Aim, datums: Datums
   }
 }
 
-test "wherever a bore lands near either aim, it takes in the old hole, and passes" {
+test "wherever a bore lands near either aim, it takes half the least cut all around, and passes" {
   seed = u32(each(0..600))
   boring = each(sample(seed), casing(seed), jumble(seed)).with_boring(seed)
   made = if each(false, true) { boring.with_least_cuts(seed) } else { boring }

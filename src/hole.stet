@@ -264,6 +264,14 @@ pub fn judge(callout: Callout, diameter: Diameter, position_error: PositionError
         >= callout.min_diameter - callout.position_tolerance
   }
 
+  // The tool never rubs. However far a bore lands from the old center, its radius reaches half of
+  // the least cut beyond the farthest of the old wall.
+  claim if result.finding is :bore(bore) and callout.boring_accuracy is some(accuracy) {
+    every offset in 0..=bore.move + accuracy + 1 {
+      bore.min_diameter - (diameter + 2 * offset) >= callout.min_cut
+    }
+  }
+
   // A bolt that fits the worst hole that the drawing describes also fits any hole that passes.
   claim if result.finding is :pass {
     diameter - position_error >= callout.min_diameter - callout.position_tolerance
