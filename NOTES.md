@@ -21,7 +21,8 @@ None.
 7. No part gets a verdict with its clocking feature further from its drawn distance than the
    drawing's tolerance, in or out.
 8. Wherever a bore lands within its accuracy of either printed aim, at any diameter in its range, it
-   takes in the whole old hole, and passes under the alignment that every hole shares.
+   takes at least half of `min_cut` from every side of the old hole, and passes under the alignment
+   that every hole shares.
 9. A hole keeps its center unless its callout gives a `boring_accuracy`. So a drawing without one
    gets the answers that it would if boring off center didn't exist.
 10. A drawing without `min_cut`, or with 0, gets the answers that it would if there were no such
@@ -52,12 +53,10 @@ None.
 - A bore's allowance is 2 × (`boring_accuracy` + 1), where the 1 covers rounding the aim. After a
   move, the error counts as the old one less twice the move (but no less than 0), plus the
   allowance.
-- A move's range is every diameter that passes with that error, is at least the measured diameter
-  plus twice the move plus the allowance, and is at least the measured diameter plus `min_cut`. It
-  must be as wide as `min_rework_range`. The move with the widest range is taken, and in a tie the
-  longest. If none has a range, the hole is out of position.
-- `min_cut` is about the diameter alone. A bore off center may take less than half of it from the
-  wall that it moves away from.
+- A move's range is every diameter that passes with that error, and is at least the measured
+  diameter plus twice the move, plus the allowance, plus `min_cut`. It must be as wide as
+  `min_rework_range`. The move with the widest range is taken, and in a tie the longest. If none has
+  a range, the hole is out of position.
 - Each of a bore's two aims is rounded from the exact one, and may lie beyond 10 m.
 - There's no limit on the metal that rework removes, since pilot holes are really bored out.
 - A part that rework can't save goes to engineering review, and a person decides on scrap.

@@ -85,7 +85,7 @@ Both files are JSON, and examples/ has samples. Every length is a whole number o
 | `clocking_distance_tolerance` | How far the measured distance from center to clocking feature may be from the drawn one, either way. Beyond that, the part gets no verdict. It's 1000 if left out, and ignored if there's no clocking feature |
 | `callout` | `min_diameter`, `max_diameter`, `position_tolerance` (a diameter) and `earns_bonus`, which is true for a tolerance at maximum material condition |
 | `callout.min_rework_range` | The room to leave for boring error. A hole is offered rework only if the range's upper end less its lower end is at least this. It can be up to `max_diameter` less `min_diameter`, and is 0 if left out, in a hole's own callout too |
-| `callout.min_cut` | The least by which a cut must increase a hole's diameter. No range starts below the measured diameter plus this, and a hole that fails is "out of position" if that leaves no range, or one narrower than `min_rework_range`. It's 0 if left out, in a hole's own callout too |
+| `callout.min_cut` | The least by which a cut must increase a hole's diameter. No range starts below the measured diameter plus this, and a bore off center takes at least half of it from every side. A hole that fails is "out of position" if that leaves no range, or one narrower than `min_rework_range`. It's 0 if left out, in a hole's own callout too |
 | `callout.boring_accuracy` | How far a bore's center may land from where it's aimed. If it's left out, holes keep their centers. A hole's own callout doesn't inherit it |
 | `holes` | Each hole's `id`, `x` and `y`, and its own `callout` if it differs from the pattern's |
 
@@ -149,13 +149,15 @@ These are proved of each hole, whatever the verdict:
 - A range for enlarging has exactly the diameters that leave `min_cut` and would pass, if the cut
   keeps the hole's center.
 - It's bored off center only if its callout permits that, and enlarging has no range that's wide
-  enough. The bore's range has exactly the diameters that leave `min_cut` and meet NOTES.md's rule
-  for its move. No other move has a wider range, and no longer move has one as wide.
+  enough. The bore's range has exactly the diameters that meet NOTES.md's rule for its move. No
+  other move has a wider range, and no longer move has one as wide.
+- A bore that lands no further from the old center than its move and its accuracy, with a micrometer
+  to spare for rounding its aim, takes at least half of `min_cut` from every side of the old hole.
 - Every bore has its aims, worked out from its own hole and move, and no other hole has any. Where
   the aims come out is only tested.
 - It's called out of position only if no such range would save it, by enlarging or by any permitted
   bore. So a well-placed hole is called that too, if it's undersized and has no room for `min_cut`.
-- At the same rotation, `min_cut` can only raise a range's start, lengthen a bore's move, or put the
+- At the same rotation, `min_cut` can only raise a range's start, change a bore's move, or put the
   hole out of position because its range is then too narrow or gone.
 
 To choose the rotation, a search gives each one a score. For any number of holes, it's proved that a
@@ -170,7 +172,7 @@ These are only tested:
 - That a part that's cut as told is then accepted, and that more rotation never hurts. Both are also
   tried on parts that pass or fail by less than a picometer.
 - That each aim is the nearest whole point to the exact one, and that a bore that lands within its
-  accuracy of either aim takes in the old hole, and passes under the shared alignment.
+  accuracy of either aim takes half of `min_cut` all around, and passes under the shared alignment.
 - That the rotation is the best one, so that no part is reworked or held needlessly, and the widest
   margin is left. A model tries many rotations, and checks the order of preference in NOTES.md for
   every verdict. It's run on small rings, on casings of 24 to 200 holes, and on parts that are

@@ -233,15 +233,20 @@ fn Sample.with_boring(take self, seed: u32) -> Sample {
   made
 }
 
-// The same part, where each callout asks for a least cut that its hole has room for, only just has
-// room for, or only just hasn't.
+// The same part, where each callout asks for a least cut that's light enough for a bore, or that
+// its hole has room for, only just has room for, or only just hasn't.
 fn Sample.with_least_cuts(take self, seed: u32) -> Sample {
   var rng = random.new(seed +% 2), made = self
   for i in 0..made.drawing.holes.size {
     callout = made.callout_of(i)
     highest_start = callout.max_diameter - callout.min_rework_range
     room = max(highest_start - made.measurements.holes[i].diameter, 0)
-    min_cut = [rng.between(0, room), room, room + 1][rng.below(3)]
+    min_cut = if rng.chance(0.5) {
+      rng.between(1, 1 + room / 8)
+    } else {
+      [rng.between(0, room), room, room + 1][rng.below(3)]
+    }
+
     made.drawing.holes[i].callout = Callout { ..callout, min_cut }
   }
 
@@ -356,10 +361,8 @@ fn can_cut(callout: Callout, size: Int) -> Bool {
 fn can_bore(callout: Callout, size: Int, error: Int) -> Bool {
   allowance = 2 * ((callout.boring_accuracy else return false) + 1)
   start = callout.max_diameter - callout.min_rework_range
-  move = min((error + 1) / 2, (start - size - allowance) / 2)
-  move >= 1
-    and can_cut(callout, size)
-    and margin_at(callout, start, max(error - 2 * move, 0) + allowance) >= 0
+  move = min((error + 1) / 2, (start - size - allowance - callout.min_cut) / 2)
+  move >= 1 and margin_at(callout, start, max(error - 2 * move, 0) + allowance) >= 0
 }
 
 // How much more position error the hole could have, and still be saved.
@@ -621,6 +624,20 @@ test "with boring permitted, each kind of part often has a bore, and is often sa
   bored = reports.filter(report => report.holes.any(each => each.judgment.finding is :bore(_)))
   expect bored.size >= 30
   expect bored.count(report => report.verdict == :rework) >= 10
+}
+
+test "with least cuts too, each kind of part often has a bore that must leave one" {
+  kind = each(0..3)
+  bored = List.filled_by(400, i => u32(i)).count(seed => {
+    boring = [sample(seed), casing(seed), jumble(seed)][kind].with_boring(seed)
+    made = boring.with_least_cuts(seed)
+    holes = made.report().holes
+    any i in 0..holes.size {
+      holes[i].judgment.finding is :bore(_) and made.callout_of(i).min_cut > 0
+    }
+  })
+
+  expect bored >= 15
 }
 
 test "least cuts often change a part's rotation, its verdict, and its ranges alone" {

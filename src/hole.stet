@@ -35,8 +35,8 @@ pub data Callout {
 // Enlarging the hole about its present center, to any diameter in this range, makes it pass.
 pub data Rework { min_diameter: Diameter, max_diameter: Diameter }
 
-// A new hole of any diameter in this range, aimed `move` nearer to the true position, takes in all
-// of the old one, and passes.
+// A new hole of any diameter in this range, aimed `move` nearer to the true position, takes at
+// least half of the least cut from every side of the old one, and passes.
 pub data Bore { move: Size, min_diameter: Diameter, max_diameter: Diameter }
 
 // Cutting can't save a hole that's `oversized`. One that's `out_of_position` has no range of
@@ -82,8 +82,7 @@ pub spec fn is_good_if_moved(
   allowance = 2 * (accuracy + 1)
   1 <= move
     and 2 * move <= position_error + 1
-    and size >= diameter + 2 * move + allowance
-    and size >= diameter + callout.min_cut
+    and size >= diameter + 2 * move + allowance + callout.min_cut
     and conforms(callout, size, max(position_error - 2 * move, 0) + allowance)
 }
 
@@ -136,14 +135,15 @@ pub fn Callout.centered_error(self, diameter: Diameter) -> Int? {
 // hole. The 1 covers rounding its aim to whole coordinates.
 fn Callout.allowance(self) -> Size? { 2 * ((try @boring_accuracy) + 1) }
 
+// What a bore has to take in: the old hole, with the least cut all around it.
+fn Callout.cleared_diameter(self, diameter: Diameter) -> Int { diameter + @min_cut }
+
 // The largest position error at which a bore off center saves a hole that enlarging can't. It's
 // none if a bore would save no more than enlarging does.
 pub fn Callout.borable_error(self, diameter: Diameter) -> Int? {
   allowance = try @allowance()
-  if not @has_room_to_cut(diameter) { return none }
-
   highest_start = @max_diameter - @min_rework_range
-  longest_move = (highest_start - diameter - allowance) / 2
+  longest_move = (highest_start - @cleared_diameter(diameter) - allowance) / 2
   room = @enlargeable_error() - allowance
   if room < 0 or 2 * longest_move <= allowance { return none }
   room + 2 * longest_move
@@ -158,20 +158,20 @@ fn Callout.bore(self, diameter: Diameter, position_error: PositionError) -> Bore
 
   // Each micrometer of move needs two more of diameter to take in the old hole, and two fewer of
   // bonus. So the range is widest where those needs meet, or with no bonus, as soon as it passes.
+  cleared = @cleared_diameter(diameter)
   full_move = position_error.ceil_div(2)
   excess = position_error - @position_tolerance
   best_move = if @earns_bonus {
-    min((@min_diameter + excess - diameter + 2) / 4, full_move)
+    min((@min_diameter + excess - cleared + 2) / 4, full_move)
   } else {
     (excess + allowance).ceil_div(2)
   }
 
   error_left = max(position_error - 2 * best_move, 0) + allowance
-  least_growth = max(2 * best_move + allowance, @min_cut)
-  smallest = max(@smallest_passing(error_left), diameter + least_growth)
+  smallest = max(@smallest_passing(error_left), cleared + 2 * best_move + allowance)
 
-  // A longer move ties with it, so long as that diameter still takes in the old hole.
-  move = min((smallest - diameter - allowance) / 2, full_move)
+  // A longer move ties with it, so long as that diameter still leaves the least cut all around.
+  move = min((smallest - cleared - allowance) / 2, full_move)
   Bore { move, min_diameter: smallest, max_diameter: @max_diameter }
 }
 
@@ -301,14 +301,16 @@ pub fn judge(callout: Callout, diameter: Diameter, position_error: PositionError
 }
 
 // A least cut only ever raises a range's start, or takes the range away where that leaves it too
-// narrow. All else is as it would be without one, but that a bore may move further.
+// narrow. A bore is the one that a hole that much larger would get, and all else is as it would be
+// without a least cut.
 pub proof fn least_cut_only_raises_ranges(
   callout: Callout,
   diameter: Diameter,
   error: PositionError,
 ) {
   spec judged = judge(callout, diameter, error)
-  spec without = judge(Callout { ..callout, min_cut: 0 }, diameter, error)
+  spec any_cut = Callout { ..callout, min_cut: 0 }
+  spec without = judge(any_cut, diameter, error)
   spec least = diameter + callout.min_cut
 
   claim Judgment { ..judged, finding: without.finding } == without
@@ -317,10 +319,12 @@ pub proof fn least_cut_only_raises_ranges(
       judged.finding is :out_of_position
     :enlarge(before) =>
       judged.finding == :enlarge(Rework { ..before, min_diameter: max(before.min_diameter, least) })
-    :bore(before) => judged.finding is :bore(after)
-      and after.move >= before.move
-      and after.min_diameter == max(before.min_diameter, least)
-      and after.max_diameter == before.max_diameter
+    :bore(before) => judged.finding == judge(any_cut, least, error).finding
+      and if judged.finding is :bore(after) {
+        after.min_diameter >= before.min_diameter and after.max_diameter == before.max_diameter
+      } else {
+        judged.finding is :out_of_position
+      }
     else => judged.finding == without.finding
   }
 }

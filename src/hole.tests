@@ -110,9 +110,9 @@ test "a hole is cut only if the least cut leaves a range that's as wide as its c
   expect judge(callout, 8022, 222).finding == :pass
 }
 
-test "a bore needs that room too" {
-  callout = Callout { ..borable, min_rework_range: 10, min_cut: 70 }
-  expect judge(callout, 8020, 320).finding == bore_to(30, 8090)
+test "a bore needs that room too, beyond what its move takes" {
+  callout = Callout { ..borable, min_rework_range: 10, min_cut: 20 }
+  expect judge(callout, 8020, 320).finding == bore_to(20, 8090)
   expect judge(callout, 8021, 320).finding == :out_of_position
 }
 
@@ -124,7 +124,7 @@ test "an undersized hole with no room for a cut is given up, however well it's p
 }
 
 test "a least cut never moves a bore past the true position" {
-  callout = Callout { ..borable, position_tolerance: 10, earns_bonus: false, min_cut: 80 }
+  callout = Callout { ..borable, position_tolerance: 10, earns_bonus: false, min_cut: 48 }
   expect judge(callout, 8020, 21).finding == bore_to(11, 8100)
 }
 
@@ -153,9 +153,7 @@ fn finding_by_trial(callout: Callout, accuracy: Int, diameter: Diameter, error: 
   allowance = 2 * (accuracy + 1)
   for move in 1..=(error + 1) / 2 {
     error_left = max(error - 2 * move, 0) + allowance
-    sizes = passing_sizes(callout, diameter + callout.min_cut, error_left)
-      .filter(size => size >= diameter + 2 * move + allowance)
-
+    sizes = passing_sizes(callout, diameter + 2 * move + allowance + callout.min_cut, error_left)
     (low, high) = (sizes.first() else continue, sizes.last() else continue)
     if high - low >= widest {
       widest = high - low

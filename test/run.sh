@@ -54,13 +54,14 @@ expect_verdict pilots.json 3 0
 [ "$(grep -c '^Bore .* as measured$' report)" = 20000 ] \
   || { echo "pilots.json: expected an aim for every hole"; exit 1; }
 
-# A least cut raises every one of those ranges, until it leaves them no room.
-sed 's/"earns_bonus"/"min_cut": 310, &/' drawing.json > cutting.json
+# A least cut raises every one of those ranges, until it leaves the worst holes no room. Their error
+# of 203 takes a move of 96 and an allowance of 2, which leave 116 of the 310 that can be cut.
+sed 's/"earns_bonus"/"min_cut": 116, &/' drawing.json > cutting.json
 mv cutting.json drawing.json
 expect_verdict pilots.json 3 0
-[ "$(grep -c ' off center to 810\.\.810$' report)" = 20000 ] \
+[ "$(awk '$8 == "bore" && int($13) >= 500 + 2 * $9 + 2 + 116' report | wc -l)" -eq 20000 ] \
   || { echo "pilots.json: expected every range to leave the least cut"; exit 1; }
-sed 's/"min_cut": 310/"min_cut": 311/' drawing.json > cutting.json
+sed 's/"min_cut": 116/"min_cut": 117/' drawing.json > cutting.json
 mv cutting.json drawing.json
 expect_verdict pilots.json 4 0
 

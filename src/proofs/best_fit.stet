@@ -26,7 +26,8 @@ spec fn keeps_center(pair: Pair, errors: Errors) -> Bool {
 spec fn is_bored(pair: Pair, errors: Errors) -> Bool {
   accuracy = pair.callout.boring_accuracy else return false
   error = error_of(pair, errors)
-  move = min(error + 1, highest_start(pair) - pair.diameter - 2 * (accuracy + 1)) / 2
+  spare = highest_start(pair) - pair.diameter - 2 * (accuracy + 1) - pair.callout.min_cut
+  move = min(error + 1, spare) / 2
   not keeps_center(pair, errors)
     and hole.can_move_from(pair.callout, pair.diameter, error, move, highest_start(pair))
 }
