@@ -627,3 +627,29 @@ test "a least cut is a whole number from 0 to 10 m" with scenarios {
       == refusal(`drawing: "callout.min_cut": ` + message)
   })
 }
+
+// The limits are 8000..8015. H1 measures 7999, and the rest 8010.
+fn run_with_small_h1(min_cut: Str, x: Int) -> CommandResult {
+  narrow = cutting_drawing(min_cut).replace("8100", "8015")
+  run_on(narrow, with_h1(x, 0, 7999).replace("8020", "8010"))
+}
+
+test "an undersized hole with no room for a cut reads undersized, wherever it is" with scenarios {
+  (x, row_end) =
+    each((400000, "   0      0     200  undersized"), (400200, " 400      0    -200  undersized"))
+
+  with_tool(() => {
+    held = run_with_small_h1("20", x)
+    expect held.exit_code == 4 and held.stdout.contains("{row_end}\nH2 ")
+    expect run_command("--json drawing part").stdout
+      .contains(`{"id":"H1","judgment":{"finding":{"type":"undersized"},`)
+  })
+}
+
+test "one that has room is enlarged, or is out of position" with scenarios {
+  with_tool(() => {
+    expect_h1_enlarged(run_with_small_h1("16", 400000), "200  enlarge to 8015..8015")
+    held = run_with_small_h1("16", 400200)
+    expect held.exit_code == 4 and held.stdout.contains("-200  out of position\nH2 ")
+  })
+}
