@@ -197,6 +197,9 @@ pub fn judge(callout: Callout, diameter: Diameter, position_error: PositionError
   claim (result.finding is :pass) == conforms(callout, diameter, position_error)
   claim (result.finding is :oversized) == (diameter > callout.max_diameter)
 
+  // Position is never blamed for a hole that's in position.
+  claim if result.finding is :out_of_position { result.position_margin < 0 }
+
   // Rework only removes metal, and stays within the drawing's limits.
   claim if result.finding is :enlarge(rework) {
     diameter < rework.min_diameter
