@@ -30,6 +30,7 @@ None.
 11. A part that's cut as its report for rework says, to any diameters in its ranges, is then
     accepted.
 12. Permitting more rotation never makes a verdict worse.
+13. A hole reads "out of position" only if its position margin is negative.
 
 ## Other rules
 - A drawing has one pattern. Patterns that may turn separately are inspected separately.
@@ -43,8 +44,8 @@ None.
   measured diameter plus `min_cut`. It's offered only if its upper end less its lower end is at
   least `min_rework_range`. A hole that passes as it stands needs no range.
 - A hole has no room for a cut, of either kind, if its diameter plus `min_cut` is above its largest
-  size less `min_rework_range`. Unless it passes or is oversized, it's given up as "out of
-  position". That goes for an undersized one too, however well it's placed, and at every rotation.
+  size less `min_rework_range`. If it's undersized, it reads "undersized", wherever it is, and the
+  part goes to review. If it's within its size limits, it passes or is out of position.
 - A hole is bored off center only if it would otherwise be out of position. One that passes, can be
   enlarged about its center, or is oversized keeps that finding. A bore counts as rework.
 - A bore's move is a whole number, from 1 to half of the position error, rounded up. Its aim is that

@@ -35,6 +35,10 @@ A position error is rounded up to a whole micrometer, after a picometer is forgi
 that's exactly on its limit passes. The rotation is chosen by those same rounded errors. So
 permitting more of it never makes a verdict worse, and rounding leaves no exception to that.
 
+A hole that rework can't save reads "oversized", "undersized" or "out of position", and sends the
+part to review. It's "undersized", wherever it is, if it's too small and has no room for `min_cut`.
+In JSON, those findings have the `type` "oversized", "undersized" and "out_of_position".
+
 A report for review is turned to lose the fewest holes, which can make the others look worse than
 they need to. So it has one more line, which is `best_position_margin` in JSON:
 
@@ -85,7 +89,7 @@ Both files are JSON, and examples/ has samples. Every length is a whole number o
 | `clocking_distance_tolerance` | How far the measured distance from center to clocking feature may be from the drawn one, either way. Beyond that, the part gets no verdict. It's 1000 if left out, and ignored if there's no clocking feature |
 | `callout` | `min_diameter`, `max_diameter`, `position_tolerance` (a diameter) and `earns_bonus`, which is true for a tolerance at maximum material condition |
 | `callout.min_rework_range` | The room to leave for boring error. A hole is offered rework only if the range's upper end less its lower end is at least this. It can be up to `max_diameter` less `min_diameter`, and is 0 if left out, in a hole's own callout too |
-| `callout.min_cut` | The least by which a cut must increase a hole's diameter. No range starts below the measured diameter plus this, and a bore off center takes at least half of it from every side. A hole that fails is "out of position" if that leaves no range, or one narrower than `min_rework_range`. It's 0 if left out, in a hole's own callout too |
+| `callout.min_cut` | The least by which a cut must increase a hole's diameter. No range starts below the measured diameter plus this, and a bore off center takes at least half of it from every side. A hole that fails is given up if that leaves no range, or one narrower than `min_rework_range`. It's 0 if left out, in a hole's own callout too |
 | `callout.boring_accuracy` | How far a bore's center may land from where it's aimed. If it's left out, holes keep their centers. A hole's own callout doesn't inherit it |
 | `holes` | Each hole's `id`, `x` and `y`, and its own `callout` if it differs from the pattern's |
 
@@ -132,7 +136,7 @@ These are proved of the part:
 - Every hole is judged by its own limits and measurement, under one shared alignment. That turns the
   pattern no further from its datums than the drawing permits.
 - It's accepted exactly when every hole passes, which is when neither least margin is negative. It
-  goes to review exactly when a hole is oversized or out of position.
+  goes to review exactly when a hole reads oversized, undersized or out of position.
 - It's sent to rework only if the suggested cuts leave every hole good. For a bore off center, that
   goes by the error that NOTES.md says its move leaves.
 - Each hole's bonus and margins follow exactly from its size and position error, and the part's two
@@ -155,10 +159,13 @@ These are proved of each hole, whatever the verdict:
   to spare for rounding its aim, takes at least half of `min_cut` from every side of the old hole.
 - Every bore has its aims, worked out from its own hole and move, and no other hole has any. Where
   the aims come out is only tested.
-- It's called out of position only if no such range would save it, by enlarging or by any permitted
-  bore. So a well-placed hole is called that too, if it's undersized and has no room for `min_cut`.
-- At the same rotation, `min_cut` can only raise a range's start, change a bore's move, or put the
-  hole out of position because its range is then too narrow or gone.
+- It's called out of position only if its position margin is negative, and no such range would save
+  it, by enlarging or by any permitted bore.
+- It's called undersized exactly when it's too small, and `min_cut` leaves it no range that's wide
+  enough, wherever it is.
+- At the same rotation, `min_cut` can only raise a range's start, change a bore's move, or give the
+  hole up because its range is then too narrow or gone. A small hole that it leaves no room is then
+  called undersized, even if it was out of position.
 
 To choose the rotation, a search gives each one a score. For any number of holes, it's proved that a
 higher score means fewer holes that rework can't bring into position, then fewer to cut, and then

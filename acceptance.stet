@@ -64,7 +64,7 @@ pub data Report {
 pub Report is Json
 
 fn verdict_on(holes: [HoleReport]) -> Verdict {
-  if holes.any(each => each.judgment.finding is :oversized | :out_of_position) {
+  if holes.any(each => each.judgment.finding is :oversized | :out_of_position | :undersized) {
     :engineering_review
   } else if holes.any(each => each.judgment.finding is :enlarge(_) | :bore(_)) {
     :rework
@@ -118,7 +118,7 @@ spec fn offers_nothing_below(finding: Finding, size: Int) -> Bool {
   match finding {
     :enlarge(rework) => rework.min_diameter >= size
     :bore(bore) => bore.min_diameter >= size
-    :pass | :oversized | :out_of_position => true
+    :pass | :oversized | :out_of_position | :undersized => true
   }
 }
 
@@ -156,8 +156,9 @@ pub fn inspect(drawing: Drawing, measurements: Measurements) -> Report fails Mis
   }
 
   claim if succeeds {
-    (result.verdict == :engineering_review)
-      == any each in result.holes { each.judgment.finding is :oversized | :out_of_position }
+    (result.verdict == :engineering_review) == any each in result.holes {
+      each.judgment.finding is :oversized | :out_of_position | :undersized
+    }
   }
 
   // Each least margin is one that some hole has, and no hole has less.

@@ -266,13 +266,13 @@ test "a hole that has no room for a cut is turned to pass, and the others are cu
 test "an undersized hole that has no room for a cut doesn't turn the others" {
   made = [Made { diameter: 7999, ahead: 200 }, good, good, good]
   report = inspect_ring(1.0, made, min_cut: 102)
-  expect report.findings() == [:out_of_position, :pass, :pass, :pass]
+  expect report.findings() == [:undersized, :pass, :pass, :pass]
   expect (report.verdict, report.errors()) == (:engineering_review, [400, 0, 0, 0])
 }
 
 test "a ring of such holes is still turned into line" {
   report = inspect_ring(1.0, [Made { diameter: 7999, ahead: 200 }; 4], min_cut: 102)
-  expect report.findings() == [:out_of_position; 4]
+  expect report.findings() == [:undersized; 4]
   expect report.errors() == [1; 4]
 }
 

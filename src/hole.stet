@@ -39,10 +39,11 @@ pub data Rework { min_diameter: Diameter, max_diameter: Diameter }
 // least half of the least cut from every side of the old one, and passes.
 pub data Bore { move: Size, min_diameter: Diameter, max_diameter: Diameter }
 
-// Cutting can't save a hole that's `oversized`. One that's `out_of_position` has no range of
-// passing diameters that's as wide as its callout asks and leaves its least cut, about its own
-// center or any that it may be moved to.
-pub type Finding = pass | enlarge(Rework) | bore(Bore) | oversized | out_of_position
+// Cutting can't save a hole that's `oversized`, or one that's `undersized` and has no room for its
+// least cut, wherever they are. One that's `out_of_position` has no range of passing diameters
+// that's as wide as its callout asks and leaves its least cut, about its own center or any that it
+// may be moved to.
+pub type Finding = pass | enlarge(Rework) | bore(Bore) | oversized | out_of_position | undersized
 
 pub Finding is Json { tag = :member("type") }
 
@@ -182,7 +183,7 @@ fn Callout.smallest_passing(self, position_error: PositionError) -> Int {
 
 fn Callout.finding(self, diameter: Diameter, position_error: PositionError) -> Finding {
   if diameter > @max_diameter { return :oversized }
-  centered_error = @centered_error(diameter) else return :out_of_position
+  centered_error = @centered_error(diameter) else return :undersized
   if position_error > centered_error {
     return :bore(@bore(diameter, position_error) else return :out_of_position)
   }
@@ -196,6 +197,9 @@ fn Callout.finding(self, diameter: Diameter, position_error: PositionError) -> F
 pub fn judge(callout: Callout, diameter: Diameter, position_error: PositionError) -> Judgment {
   claim (result.finding is :pass) == conforms(callout, diameter, position_error)
   claim (result.finding is :oversized) == (diameter > callout.max_diameter)
+  claim (result.finding is :undersized)
+    == (diameter < callout.min_diameter
+      and callout.max_diameter - (diameter + callout.min_cut) < callout.min_rework_range)
 
   // Position is never blamed for a hole that's in position.
   claim if result.finding is :out_of_position { result.position_margin < 0 }
@@ -221,14 +225,14 @@ pub fn judge(callout: Callout, diameter: Diameter, position_error: PositionError
 
   // A hole is moved or given up only if no range that has that width and leaves the least cut would
   // save it about its own center.
-  claim if result.finding is :bore(_) | :oversized | :out_of_position {
+  claim if result.finding is :bore(_) | :oversized | :out_of_position | :undersized {
     every size: Int {
       size < diameter + callout.min_cut or not can_bore_from(callout, size, position_error)
     }
   }
 
   // It's given up only if no move has such a range either.
-  claim if result.finding is :oversized | :out_of_position {
+  claim if result.finding is :oversized | :out_of_position | :undersized {
     every move: Int {
       every size: Int {
         not can_move_from(callout, diameter, position_error, move, size)
@@ -315,11 +319,12 @@ pub proof fn least_cut_only_raises_ranges(
   spec any_cut = Callout { ..callout, min_cut: 0 }
   spec without = judge(any_cut, diameter, error)
   spec least = diameter + callout.min_cut
+  spec has_no_room = callout.max_diameter - least < callout.min_rework_range
 
   claim Judgment { ..judged, finding: without.finding } == without
   claim match without.finding {
-    :enlarge(_) | :bore(_) if callout.max_diameter - least < callout.min_rework_range =>
-      judged.finding is :out_of_position
+    :enlarge(_) | :bore(_) | :out_of_position if has_no_room => judged.finding
+      == if diameter < callout.min_diameter { :undersized } else { :out_of_position }
     :enlarge(before) =>
       judged.finding == :enlarge(Rework { ..before, min_diameter: max(before.min_diameter, least) })
     :bore(before) => judged.finding == judge(any_cut, least, error).finding

@@ -116,10 +116,10 @@ test "a bore needs that room too, beyond what its move takes" {
   expect judge(callout, 8021, 320).finding == :out_of_position
 }
 
-test "an undersized hole with no room for a cut is given up, however well it's placed" {
+test "an undersized hole with no room for a cut is given up for its size, wherever it is" {
   callout = Callout { ..each(with_bonus, without_bonus, borable), min_cut: 102 }
   expect judge(callout, 7998, 0).finding == enlarge_to(8100)
-  expect judge(callout, 7999, 0).finding == :out_of_position
+  expect judge(callout, 7999, each(0, 250, 5000)).finding == :undersized
   expect judge(callout, 8000, 0).finding == :pass
 }
 
@@ -139,6 +139,12 @@ fn passing_sizes(callout: Callout, least: Int, error: Size) -> List<Int> {
 fn enlargement_by_trial(callout: Callout, diameter: Diameter, error: Size) -> Finding {
   if diameter > callout.max_diameter { return :oversized }
   if passing_sizes(callout, diameter, error).has(diameter) { return :pass }
+
+  // No position would help a small hole that couldn't be cut even at its true one.
+  sizes_in_place = passing_sizes(callout, diameter + callout.min_cut, 0)
+  if diameter < callout.min_diameter and sizes_in_place.size <= callout.min_rework_range {
+    return :undersized
+  }
 
   sizes = passing_sizes(callout, diameter + callout.min_cut, error)
   if sizes.size <= callout.min_rework_range { return :out_of_position }

@@ -17,6 +17,7 @@ fn describe(finding: Finding) -> Text {
     :bore(bore) => "bore {bore.move} off center to {bore.min_diameter}..{bore.max_diameter}"
     :oversized => "oversized"
     :out_of_position => "out of position"
+    :undersized => "undersized"
   }
 }
 

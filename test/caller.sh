@@ -50,6 +50,11 @@ fn main() {
       Console.print("{hole.id} from {rework.min_diameter} to {rework.max_diameter}")
     }
   }
+
+  cutting.callout.min_cut = 113
+  for hole in acceptance.inspect(cutting, measurements).holes {
+    if hole.judgment.finding is :undersized { Console.print("{hole.id} has no room for a cut") }
+  }
 }
 END
 
@@ -62,4 +67,5 @@ hole H1 wasn't measured
 34 toward (-291325, -291464), from 8099 to 8100
 H3 from 8028 to 8100
 H6 from 8061 to 8100
+H3 has no room for a cut
 END
