@@ -521,3 +521,18 @@ test "a part that's accepted on its datums is still accepted when it may turn" {
   ])
   expect cross.report().verdict == :accept
 }
+
+test "an undersized hole with no room for a cut is fitted with the rest" {
+  var cross = Cross(400_000, 1.0, Callout { ..bolt_hole, max_diameter: 8015, min_cut: 20 })
+  cross.measure((0, 380_000), [(400_000, 150)])
+  for i in 0..4 {
+    cross.measurements.holes[i].diameter = if i == 0 { 7999 } else { 8010 }
+  }
+
+  report = cross.report()
+  expect report.verdict == :engineering_review
+  expect report.findings() == [:undersized, :pass, :pass, :pass]
+  expect report.errors() == [145, 155, 155, 155]
+  expect report.holes.all(each => each.judgment.position_margin == 55)
+  expect report.best_position_margin == 55
+}
