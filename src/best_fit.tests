@@ -454,6 +454,22 @@ test "nor does one on a part that's nothing like its drawing" {
   made.expect_best_rank(sweep(made.drawing.max_rotation_degrees, 1000))
 }
 
+test "a hole that's given up for its size turns the pattern as one of the nearest good size does" {
+  seed = u32(each(0..300))
+  var made = each(sample(seed), casing(seed), jumble(seed)).with_rework_ranges(seed)
+  made = made.with_boring(seed).with_least_cuts(seed)
+  report = made.report()
+  for i, reported in report.holes {
+    if reported.judgment.finding is :oversized | :undersized {
+      callout = made.callout_of(i)
+      made.measurements.holes[i].diameter =
+        reported.judgment.diameter.clamp(callout.min_diameter, callout.max_diameter)
+    }
+  }
+
+  expect made.report().alignment == report.alignment
+}
+
 // The margin is no lower than at any rotation of a sweep, and no higher than one could be between
 // two of its steps.
 fn Sample.expect_best_margin(self, reach: F64, steps: Int) {
