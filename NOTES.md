@@ -69,10 +69,12 @@ None.
   error it could have and still be saved, and one that's out of position is left out. In a tie, the
   pattern stays on its datums.
 - If every hole is out of position at every permitted rotation, the one chosen is where the worst
-  misses by least, or has the most to spare. An undersized hole's miss is taken at its largest size
-  less `min_rework_range`, even if it has no room for a cut, and any other's at its present size.
-  Boring off center doesn't shorten a miss.
-- In choosing the rotation, an oversized hole counts as one of the largest size.
+  misses by least, or has the most to spare. The miss of an undersized hole that has room for a cut
+  is taken at its largest size less `min_rework_range`, and any other's at its present size. Boring
+  off center doesn't shorten a miss.
+- In choosing the rotation, an oversized hole counts in every way as one of the largest size, and an
+  undersized one with no room for a cut as one of the smallest. An engineer may allow its size, and
+  then needs the pattern to fit.
 - Position error is rounded up to a whole micrometer, after one picometer is forgiven for
   floating-point rounding. That's why lengths are limited to 10 m. The same picometer is forgiven in
   choosing the rotation.

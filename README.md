@@ -169,8 +169,9 @@ These are proved of each hole, whatever the verdict:
 
 To choose the rotation, a search gives each one a score. For any number of holes, it's proved that a
 higher score means fewer holes that rework can't bring into position, then fewer to cut, and then
-fewer to bore off center. So if any rotation would pass a part, or let rework save it, so does the
-one with the highest score. That the search finds the highest score is only tested.
+fewer to bore off center. A hole that reads oversized or undersized counts there as one of the
+nearest good size. So if any rotation would pass a part, or let rework save it, so does the one with
+the highest score. That the search finds the highest score is only tested.
 
 These are only tested:
 - The geometry, which uses floating point: aligning to the datums, computing position errors, and

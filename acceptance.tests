@@ -263,11 +263,14 @@ test "a hole that has no room for a cut is turned to pass, and the others are cu
   expect report.findings() == [:pass, enlarge_to(8066), enlarge_to(8066), enlarge_to(8066)]
 }
 
-test "an undersized hole that has no room for a cut doesn't turn the others" {
+test "an undersized hole that has no room for a cut turns the others as the smallest size would" {
   made = [Made { diameter: 7999, ahead: 200 }, good, good, good]
   report = inspect_ring(1.0, made, min_cut: 102)
   expect report.findings() == [:undersized, :pass, :pass, :pass]
-  expect (report.verdict, report.errors()) == (:engineering_review, [400, 0, 0, 0])
+
+  // Errors of just over 190 and 210 leave the same margin, against the 200 and 220 that are
+  // allowed.
+  expect (report.verdict, report.position_margin) == (:engineering_review, 9)
 }
 
 test "a ring of such holes is still turned into line" {

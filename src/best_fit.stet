@@ -15,7 +15,7 @@ part proofs/best_fit
 import ./alignment { Alignment }
 import ./arcs { Overlap, Weight, WeightedArc }
 import ./part { Pair, Point, RotationLimit }
-import ./hole
+import ./hole { Diameter }
 
 // No two points are so far apart that their position error is larger than this.
 const largest_error = 12 * hole.max_length
@@ -23,9 +23,13 @@ const largest_error = 12 * hole.max_length
 // Something that a rotation should achieve for one hole, and what that's worth.
 data Goal { true_position: Point, measured_position: Point, allowed_error: Int, weight: Weight }
 
-// An oversized hole has the same goals as one of the largest size. The part goes to review anyway,
-// but the engineer still needs to know whether that hole is in position. An undersized hole with no
-// room for a cut has none, since it's lost at every rotation.
+// A hole that's given up for its size counts as one of the nearest good size. The part goes to
+// review anyway, but an engineer may allow that size, and then needs the pattern to fit.
+fn counted_diameter(pair: Pair) -> Diameter {
+  if pair.callout.is_too_small_to_save(pair.diameter) { return pair.callout.min_diameter }
+  min(pair.diameter, pair.callout.max_diameter)
+}
+
 fn goals_for(pairs: [Pair]) -> List<Goal> {
   claim every errors: Errors {
     weight_met(result, errors) == score(pairs, pairs.size, errors)
@@ -37,15 +41,16 @@ fn goals_for(pairs: [Pair]) -> List<Goal> {
   saved_weight = uncut_weight * uncut_weight
 
   var goals = List<Goal>()
-  for at, Pair { callout, true_position, measured_position, diameter, .. } in pairs {
+  for at, pair in pairs {
     invariant every errors: Errors {
       weight_met(goals, errors) == score(pairs[..at], pairs.size, errors)
     }
 
+    (callout, diameter) = (pair.callout, counted_diameter(pair))
     centered = Goal {
-      true_position,
-      measured_position,
-      allowed_error: callout.centered_error(diameter) else continue,
+      true_position: pair.true_position,
+      measured_position: pair.measured_position,
+      allowed_error: callout.centered_error(diameter),
       weight: center_weight,
     }
 
@@ -64,18 +69,6 @@ fn goals_for(pairs: [Pair]) -> List<Goal> {
   }
 
   goals
-}
-
-// A hole that `goals_for` leaves out still has a miss, which is measured as any undersized one's
-// is.
-fn goal_if_left_out(pair: Pair) -> Goal? {
-  if pair.callout.centered_error(pair.diameter) is not none { return none }
-  Goal {
-    true_position: pair.true_position,
-    measured_position: pair.measured_position,
-    allowed_error: pair.callout.enlargeable_error(),
-    weight: 1,
-  }
 }
 
 // The rotation that meets the greatest weight of goals with `margin` micrometers to spare on each.
@@ -129,9 +122,7 @@ pub fn rotation(start: Alignment, pairs: [Pair], limit: RotationLimit) -> F64 {
 
   // If no hole fits at any rotation, the most useful picture is the one where the worst hole misses
   // by the least.
-  if best.weight == 0 {
-    return closest_to_all(start, goals + pairs.filter_map(goal_if_left_out), limit)
-  }
+  if best.weight == 0 { return closest_to_all(start, goals, limit) }
 
   widen_margin(start, goals, limit, 0, best)
 }

@@ -323,7 +323,8 @@ fn Sample.rank(self, errors: [Int]) -> Rank {
   var lost = 0, cut = 0, bored = 0, tightest = Int.max_value(), worst_miss = Int.min_value()
   for i, error in errors {
     callout = @callout_of(i)
-    size = min(@measurements.holes[i].diameter, callout.max_diameter)
+    var size = min(@measurements.holes[i].diameter, callout.max_diameter)
+    if not can_cut(callout, size) { size = max(size, callout.min_diameter) }
     is_undersized = size < callout.min_diameter
     if_cut = margin_at(callout, callout.max_diameter - callout.min_rework_range, error)
     margin = if is_undersized { if_cut } else { margin_at(callout, size, error) }

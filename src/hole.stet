@@ -124,12 +124,14 @@ fn Callout.has_room_to_cut(self, diameter: Diameter) -> Bool {
   diameter + @min_cut <= @max_diameter - @min_rework_range
 }
 
-// The largest position error at which a hole of this diameter passes, or can be enlarged to. It's
-// none if the hole is undersized and has no room for a cut, since then no position will do.
-pub fn Callout.centered_error(self, diameter: Diameter) -> Int? {
-  if @has_room_to_cut(diameter) { return @enlargeable_error() }
-  if diameter < @min_diameter { return none }
-  @allowed_error(diameter)
+pub fn Callout.is_too_small_to_save(self, diameter: Diameter) -> Bool {
+  diameter < @min_diameter and not @has_room_to_cut(diameter)
+}
+
+// The largest position error at which a hole of this diameter is in position, as it is or once it's
+// enlarged.
+pub fn Callout.centered_error(self, diameter: Diameter) -> Int {
+  if @has_room_to_cut(diameter) { @enlargeable_error() } else { @allowed_error(diameter) }
 }
 
 // What a bore's landing may add to its position error, and to the diameter that takes in the old
@@ -152,7 +154,7 @@ pub fn Callout.borable_error(self, diameter: Diameter) -> Int? {
 
 // The move with the widest range, and in a tie the longest, for a hole that enlarging can't save.
 fn Callout.bore(self, diameter: Diameter, position_error: PositionError) -> Bore? {
-  proved require @centered_error(diameter) is some(centered) and position_error > centered
+  proved require position_error > @centered_error(diameter)
 
   allowance = try @allowance()
   if position_error > try @borable_error(diameter) { return none }
@@ -183,8 +185,8 @@ fn Callout.smallest_passing(self, position_error: PositionError) -> Int {
 
 fn Callout.finding(self, diameter: Diameter, position_error: PositionError) -> Finding {
   if diameter > @max_diameter { return :oversized }
-  centered_error = @centered_error(diameter) else return :undersized
-  if position_error > centered_error {
+  if @is_too_small_to_save(diameter) { return :undersized }
+  if position_error > @centered_error(diameter) {
     return :bore(@bore(diameter, position_error) else return :out_of_position)
   }
 

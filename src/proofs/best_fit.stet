@@ -15,6 +15,13 @@ spec fn highest_start(pair: Pair) -> Int {
   pair.callout.max_diameter - pair.callout.min_rework_range
 }
 
+// It's too large, or too small with no room for a cut, so no rotation makes it good.
+spec fn is_wrong_size(pair: Pair) -> Bool {
+  pair.diameter > pair.callout.max_diameter
+    or (pair.diameter < pair.callout.min_diameter
+      and pair.diameter + pair.callout.min_cut > highest_start(pair))
+}
+
 // It's in position as it is, or throughout the highest range that it could be enlarged to.
 spec fn keeps_center(pair: Pair, errors: Errors) -> Bool {
   is_uncut(pair, errors)
@@ -36,9 +43,11 @@ spec fn is_lost(pair: Pair, errors: Errors) -> Bool {
   not keeps_center(pair, errors) and not is_bored(pair, errors)
 }
 
-// It passes as it is, or would if it weren't oversized.
+// It passes as it is, or is the wrong size and would pass at the nearest good one.
 spec fn is_uncut(pair: Pair, errors: Errors) -> Bool {
-  hole.conforms(pair.callout, min(pair.diameter, pair.callout.max_diameter), error_of(pair, errors))
+  nearest = max(min(pair.diameter, pair.callout.max_diameter), pair.callout.min_diameter)
+  size = if is_wrong_size(pair) { nearest } else { pair.diameter }
+  hole.conforms(pair.callout, size, error_of(pair, errors))
 }
 
 spec fn lost_count(pairs: [Pair], errors: Errors) -> Int {
@@ -108,8 +117,7 @@ spec fn can_be_made_good(pair: Pair, errors: Errors) -> Bool {
 
 // `is_bored` looks at one move, and this shows that no other could save a hole that it gives up.
 proof fn lost_is_beyond_saving(pair: Pair, errors: Errors) {
-  claim can_be_made_good(pair, errors)
-    == (pair.diameter <= pair.callout.max_diameter and not is_lost(pair, errors))
+  claim can_be_made_good(pair, errors) == (not is_wrong_size(pair) and not is_lost(pair, errors))
 }
 
 // Choosing the higher score never costs a part that the other rotation would have passed or saved.
@@ -123,15 +131,13 @@ pub proof fn higher_does_no_harm(pairs: [Pair], chosen: Errors, other: Errors) {
 
   higher_is_preferred(pairs, other, chosen)
   prove every pair in pairs {
-    can_be_made_good(pair, other)
-      == (pair.diameter <= pair.callout.max_diameter and not is_lost(pair, other))
+    can_be_made_good(pair, other) == (not is_wrong_size(pair) and not is_lost(pair, other))
   } by {
     lost_is_beyond_saving(pair, other)
   }
 
   prove every pair in pairs {
-    can_be_made_good(pair, chosen)
-      == (pair.diameter <= pair.callout.max_diameter and not is_lost(pair, chosen))
+    can_be_made_good(pair, chosen) == (not is_wrong_size(pair) and not is_lost(pair, chosen))
   } by {
     lost_is_beyond_saving(pair, chosen)
   }
