@@ -260,6 +260,33 @@ test "with no tolerance, the clocking feature may lie at any angle, but only at 
   })
 }
 
+fn unclocked_drawing() -> Text {
+  ring_drawing
+    .replace(`, "clocking": { "x": 0, "y": 380000 }`, "")
+    .replace(`"max_rotation_degrees": 1`, `"max_rotation_degrees": 180`)
+}
+
+test "a clocking feature that's measured at the center is ignored if it isn't drawn"
+    with scenarios {
+  left_out = ring_part.replace(`, "clocking": { "x": 0, "y": 380000 }`, "")
+  with_tool(() => {
+    outcome = run_on(unclocked_drawing(), ring_part.replace("380000", "0"))
+    expect outcome.exit_code == 0 and outcome == run_on(unclocked_drawing(), left_out)
+  })
+}
+
+test "if it's drawn, it gets no verdict, whatever the tolerance" with scenarios {
+  tolerance = each(1000, 400_000, 10_000_000)
+  loose = ring_drawing.replace(`"holes"`, "\"clocking_distance_tolerance\": {tolerance}, \"holes\"")
+  with_tool(() => {
+    outcome = run_on(loose, ring_part.replace("380000", "0"))
+    expect (outcome.exit_code, outcome.stdout) == (2, "")
+    expect outcome.stderr.ends_with(
+      "the clocking feature is at the center, so it gives no direction\n"
+    )
+  })
+}
+
 fn with_rework_range(range: Int) -> Text {
   ring_drawing.replace("true", `true, "min_rework_range": ` + "{range}")
 }
