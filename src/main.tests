@@ -1,5 +1,6 @@
 // These tests run the real main on a simulated machine.
 import server/scenarios { CommandResult, run_command, write_file }
+import ./part { Point }
 
 const drawing: Str = embed "../examples/drawing.json"
 const good_part: Str = embed "../examples/accept.json"
@@ -275,11 +276,35 @@ test "a clocking feature that's measured at the center is ignored if it isn't dr
   })
 }
 
-test "if it's drawn, it gets no verdict, whatever the tolerance" with scenarios {
+fn point_json(point: Point) -> Text { "\{ \"x\": {point.x}, \"y\": {point.y} }" }
+
+// These are written as text, so that no rule on the measurements' types can leave a case out.
+fn ring_part_with(center: Point, clocking: Point?) -> Text {
+  more = if clocking is some(point) { `, "clocking": ` + point_json(point) } else { "" }
+  ring_part.replace(
+    `{ "x": 0, "y": 0 }, "clocking": { "x": 0, "y": 380000 }`,
+    point_json(center) + more,
+  )
+}
+
+test "so is one that's anywhere else, wherever the center is" (center: Point, other: Point)
+    with scenarios {
+  clocking = each(other, center, Point { x: 0, y: 0 }, Point { x: 400_000, y: 0 })
+  with_tool(() => {
+    without = run_on(unclocked_drawing(), ring_part_with(center, none))
+    expect without.stderr == ""
+    expect run_on(unclocked_drawing(), ring_part_with(center, clocking)) == without
+  })
+}
+
+test "one that's drawn and is measured at the center gets no verdict, whatever the tolerance" (
+  elsewhere: Point,
+) with scenarios {
+  center = each(Point { x: 0, y: 0 }, elsewhere)
   tolerance = each(1000, 400_000, 10_000_000)
   loose = ring_drawing.replace(`"holes"`, "\"clocking_distance_tolerance\": {tolerance}, \"holes\"")
   with_tool(() => {
-    outcome = run_on(loose, ring_part.replace("380000", "0"))
+    outcome = run_on(loose, ring_part_with(center, center))
     expect (outcome.exit_code, outcome.stdout) == (2, "")
     expect outcome.stderr.ends_with(
       "the clocking feature is at the center, so it gives no direction\n"
