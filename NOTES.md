@@ -36,10 +36,11 @@ None.
 - A drawing has one pattern. Patterns that may turn separately are inspected separately.
 - The reference features are a center and a clocking feature, seen in the plane of the flange. Their
   sizes earn the pattern no shift: it turns about the center, and never slides.
-- If the drawing has no clocking feature, a measured one is ignored.
+- If the drawing has no clocking feature, a measured one is ignored, even at the center. It still
+  has to be a point that a file may give.
 - The clocking feature's distance is compared exactly, and only the message rounds it. So one that's
-  1000.4 off is refused, though its message shows 1000. One that's measured exactly at the center is
-  refused as the file is read, for giving no direction, whatever the tolerance.
+  1000.4 off is refused, though its message shows 1000. If it's drawn, one that's measured exactly
+  at the center gets the part no verdict, for giving no direction, whatever the tolerance.
 - The range for enlarging a hole about its center is every diameter that passes, and is at least the
   measured diameter plus `min_cut`. It's offered only if its upper end less its lower end is at
   least `min_rework_range`. A hole that passes as it stands needs no range.

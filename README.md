@@ -94,7 +94,8 @@ Both files are JSON, and examples/ has samples. Every length is a whole number o
 | `holes` | Each hole's `id`, `x` and `y`, and its own `callout` if it differs from the pattern's |
 
 The measurements have the same `datums`, and `holes` with an `id`, `x`, `y` and `diameter`. They're
-in the measuring machine's own coordinates, seen from the same side as the drawing.
+in the measuring machine's own coordinates, seen from the same side as the drawing. If the drawing has
+no clocking feature, a measured one is ignored.
 
 ## The library
 
@@ -132,7 +133,7 @@ rotation would do better is proved only in part, as described below.
 
 These are proved of the part:
 - It gets a report exactly when each hole is drawn once and measured once, and any clocking feature
-  on the drawing was measured at its drawn distance from the center, within the tolerance.
+  on the drawing was measured off the center, at its drawn distance within the tolerance.
 - Every hole is judged by its own limits and measurement, under one shared alignment. That turns the
   pattern no further from its datums than the drawing permits.
 - It's accepted exactly when every hole passes, which is when neither least margin is negative. It
@@ -193,5 +194,5 @@ These are only tested:
 
 These are checked at run time, as a drawing or its measurements are read or built: that each number
 is in range, no id is empty, the size limits are in order and at least `min_rework_range` apart, the
-drawing has a hole, a clocking feature isn't at the center, and a drawing without one leaves the
+drawing has a hole, its clocking feature isn't at the center, and a drawing without one leaves the
 pattern free to turn.

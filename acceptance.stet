@@ -15,6 +15,7 @@ pub type Callout = hole.Callout
 pub type Measurements = part.Measurements
 pub type MeasuredHole = part.MeasuredHole
 pub type Datums = part.Datums
+pub type DrawnDatums = part.DrawnDatums
 pub type Point = part.Point
 pub type HoleId = part.HoleId
 pub type Coordinate = part.Coordinate
@@ -123,7 +124,8 @@ spec fn offers_nothing_below(finding: Finding, size: Int) -> Bool {
 }
 
 // Fails with a Mismatch, and gives no verdict, unless the measurements cover exactly the
-// drawing's holes, and its clocking feature if it has one, at the drawn distance within tolerance.
+// drawing's holes, and its clocking feature if it has one, off the center and at the drawn distance
+// within tolerance.
 pub fn inspect(drawing: Drawing, measurements: Measurements) -> Report fails Mismatch {
   // No part that matches its drawing is refused, and no other gets a verdict.
   claim succeeds

@@ -376,7 +376,7 @@ test "a perfect part with no tolerance at all is accepted at any angle" (
 }
 
 test "any part that matches its drawing is judged, however wild its numbers" (
-  drawn_datums: Datums,
+  drawn_datums: DrawnDatums,
   measured_datums: Datums,
   limit: RotationLimit,
   holes: List<(Callout, Point, Point, hole.Diameter)>,
@@ -401,12 +401,29 @@ test "any part that matches its drawing is judged, however wild its numbers" (
   }
 
   report = inspect(drawing, Measurements { datums: measured_datums, holes: measured }) catch e {
+    if drawn_datums.clocking is not none and measured_datums.clocking == measured_datums.center {
+      expect e == :clocking_at_center
+      return
+    }
+
     expect e is :clocking_misplaced(_, _, _)
     expect (clocking_distance(measured_datums) - clocking_distance(drawn_datums)).abs() >= 1e7
     return
   }
 
   expect report.holes.size == holes.size
+}
+
+test "a caller may put the clocking feature at the center, but it must then not be drawn" {
+  var cross = Cross(400_000, 180.0, bolt_hole)
+  cross.drawing.clocking_distance_tolerance = 400_000
+  cross.measure((0, 0), [])
+  expect cross.report() fails :clocking_at_center
+
+  cross.drawing.datums.clocking = none
+  report = cross.report()
+  cross.measurements.datums.clocking = none
+  expect report.verdict == :accept and report == cross.report()
 }
 
 fn is_judged(drawn: Datums, measured: Datums, clocking_distance_tolerance: Tolerance) -> Bool {

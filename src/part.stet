@@ -13,7 +13,10 @@ pub type RotationLimit = F64 where 0.0 <= it <= 180.0
 // The reference features. The center locates the part, and the direction from there to the clocking
 // feature orients it.
 pub data Datums { center: Point, clocking: Point? = none }
-  where clocking != center, "the clocking feature is at the center, so it gives no direction"
+
+// Measured datums have no such rule, since their clocking feature counts only if it's drawn.
+pub type DrawnDatums = Datums
+  where it.clocking != it.center, "the clocking feature is at the center, so it gives no direction"
 
 // A hole's own callout takes the place of the pattern's.
 pub data DrawnHole { id: HoleId, x: Coordinate, y: Coordinate, callout: Callout? = none }
@@ -21,7 +24,7 @@ pub data DrawnHole { id: HoleId, x: Coordinate, y: Coordinate, callout: Callout?
 pub fn DrawnHole.position(self) -> Point { Point { x: @x, y: @y } }
 
 pub data Drawing {
-  datums: Datums,
+  datums: DrawnDatums,
   max_rotation_degrees: RotationLimit,
   callout: Callout,
   holes: List<DrawnHole>,
@@ -50,6 +53,7 @@ pub type Mismatch =
   | not_drawn(Text)
   | not_measured(Text)
   | clocking_not_measured
+  | clocking_at_center
   | clocking_misplaced(measured_distance: Int, drawn_distance: Int, tolerance: Tolerance)
 
 Mismatch is Shown {
@@ -60,6 +64,8 @@ Mismatch is Shown {
       :not_drawn(id) => "hole {id} was measured, but isn't on the drawing"
       :not_measured(id) => "hole {id} wasn't measured"
       :clocking_not_measured => "the clocking feature wasn't measured"
+      :clocking_at_center =>
+        "as measured, the clocking feature is at the center, so it gives no direction"
       :clocking_misplaced(measured, drawn, tolerance) =>
         "the clocking feature was measured {measured} micrometers from the center, "
           + "but is drawn at {drawn}, with a tolerance of {tolerance}"
@@ -171,13 +177,15 @@ spec fn root_is_at_most(square: Int, other: Int, tolerance: Int) -> Bool {
 
 spec fn squared_length(x: Int, y: Int) -> Int { x * x + y * y }
 
-// If the drawing has a clocking feature, it was measured, neither too far out nor too far in.
+// If the drawing has a clocking feature, it was measured off the center, and neither too far out
+// nor too far in.
 pub spec fn clocking_matches(drawing: Drawing, measured: Datums) -> Bool {
   wanted = drawing.datums.clocking else return true
   actual = measured.clocking else return false
   drawn = squared_length(wanted.x - drawing.datums.center.x, wanted.y - drawing.datums.center.y)
   found = squared_length(actual.x - measured.center.x, actual.y - measured.center.y)
-  root_is_at_most(found, drawn, drawing.clocking_distance_tolerance)
+  actual != measured.center
+    and root_is_at_most(found, drawn, drawing.clocking_distance_tolerance)
     and root_is_at_most(drawn, found, drawing.clocking_distance_tolerance)
 }
 
@@ -217,6 +225,7 @@ pub fn check_clocking(drawing: Drawing, measured: Datums) {
 
   drawn = drawing.datums.squared_span() else return
   found = measured.squared_span() else fail Mismatch.clocking_not_measured
+  if measured.clocking == measured.center { fail Mismatch.clocking_at_center }
   tolerance = drawing.clocking_distance_tolerance
 
   // (√found - √drawn)² > tolerance², with the roots squared away so that the limit is exact.
