@@ -50,6 +50,10 @@ Best position margin at any permitted rotation, in micrometers: -100
 That's the highest that the least position margin can be under any one permitted rotation, with
 every hole at its measured size.
 
+Enlarging is taken to be done by a tool that follows the hole, so its ranges take no account of
+`boring_accuracy`. A shop whose tool may stray should set `min_rework_range`, and cut above the low
+end of the range.
+
 If a callout gives a `boring_accuracy`, a hole that would be out of position may be saved by a
 larger one that's nearer its true position, and takes in all of the old one. NOTES.md has the rule.
 
@@ -91,7 +95,7 @@ Both files are JSON, and examples/ has samples. Every length is a whole number o
 | `callout.min_rework_range` | The room to leave for boring error. A hole is offered rework only if the range's upper end less its lower end is at least this. It can be up to `max_diameter` less `min_diameter`, and is 0 if left out, in a hole's own callout too |
 | `callout.min_cut` | The least by which a cut must increase a hole's diameter. No range starts below the measured diameter plus this, and a bore off center takes at least half of it from every side. A hole that fails is given up if that leaves no range, or one narrower than `min_rework_range`. It's 0 if left out, in a hole's own callout too |
 | `callout.boring_accuracy` | How far a bore's center may land from where it's aimed. If it's left out, holes keep their centers. A hole's own callout doesn't inherit it |
-| `holes` | Each hole's `id`, `x` and `y`, and its own `callout` if it differs from the pattern's |
+| `holes` | Each hole's `id`, `x` and `y`, and its own `callout` if it differs from the pattern's. That callout is whole, and inherits nothing |
 
 The measurements have the same `datums`, and `holes` with an `id`, `x`, `y` and `diameter`. They're
 in the measuring machine's own coordinates, seen from the same side as the drawing. If the drawing has
