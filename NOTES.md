@@ -12,38 +12,30 @@ None.
    reworked, however well it's placed.
 4. A hole earns extra room for position only if the drawing says so, and only as much as it's
    larger than its smallest size.
-5. Suggested rework only removes metal, stays within the drawing's limits, and makes the hole pass.
-   No rework range is narrower than its callout's `min_rework_range`, or starts below the hole's
-   measured diameter plus its callout's `min_cut`.
+5. Suggested rework only removes metal, stays within the drawing's limits, and works: a part that's
+   cut as its report for rework says, to any diameters in its ranges, is then accepted.
+   - No range is narrower than its callout's `min_rework_range`, or starts below the hole's measured
+     diameter plus its callout's `min_cut`. A range for enlarging has every diameter from there up
+     that passes. A hole that passes as it stands needs no range.
+   - Wherever a bore lands within its accuracy of either printed aim, it takes at least half of
+     `min_cut` from every side of the old hole, and passes under the alignment that every hole
+     shares.
 6. A part isn't reworked if some permitted rotation would pass it, and isn't sent to review if some
    permitted rotation would let such ranges save it, with any bores off center that its callouts
    permit.
 7. No part gets a verdict with its clocking feature further from its drawn distance than the
    drawing's tolerance, in or out.
-8. Wherever a bore lands within its accuracy of either printed aim, at any diameter in its range, it
-   takes at least half of `min_cut` from every side of the old hole, and passes under the alignment
-   that every hole shares.
-9. A hole keeps its center unless its callout gives a `boring_accuracy`. So a drawing without one
-   gets the answers that it would if boring off center didn't exist.
-10. A drawing without `min_cut`, or with 0, gets the answers that it would if there were no such
-    field.
-11. A part that's cut as its report for rework says, to any diameters in its ranges, is then
-    accepted.
-12. Permitting more rotation never makes a verdict worse.
-13. A hole reads "out of position" only if its position margin is negative.
+8. A hole keeps its center unless its callout gives a `boring_accuracy`.
+9. Permitting more rotation never makes a verdict worse.
+10. A hole reads "out of position" only if its position margin is negative.
 
 ## Other rules
 - A drawing has one pattern. Patterns that may turn separately are inspected separately.
 - The reference features are a center and a clocking feature, seen in the plane of the flange. Their
   sizes earn the pattern no shift: it turns about the center, and never slides.
-- If the drawing has no clocking feature, a measured one is ignored, even at the center. It still
-  has to be a point that a file may give.
 - The clocking feature's distance is compared exactly, and only the message rounds it. So one that's
   1000.4 off is refused, though its message shows 1000. If it's drawn, one that's measured exactly
   at the center gets the part no verdict, for giving no direction, whatever the tolerance.
-- The range for enlarging a hole about its center is every diameter that passes, and is at least the
-  measured diameter plus `min_cut`. It's offered only if its upper end less its lower end is at
-  least `min_rework_range`. A hole that passes as it stands needs no range.
 - A hole has no room for a cut, of either kind, if its diameter plus `min_cut` is above its largest
   size less `min_rework_range`. If it's undersized, it reads "undersized", wherever it is, and the
   part goes to review. If it's within its size limits, it passes or is out of position.
@@ -76,14 +68,9 @@ None.
 - In choosing the rotation, an oversized hole counts in every way as one of the largest size, and an
   undersized one with no room for a cut as one of the smallest. An engineer may allow its size, and
   then needs the pattern to fit.
-- Position error is rounded up to a whole micrometer, after one picometer is forgiven for
-  floating-point rounding. That's why lengths are limited to 10 m. The same picometer is forgiven in
-  choosing the rotation.
 - An undersized hole has no bonus, and an oversized one has only that of the largest size.
 - A report for engineering review still shows which holes could be enlarged or bored, and where, but
   says not to cut. It shows the rotation chosen above, so that one stray hole doesn't make the good
   ones look bad.
-- Only a report for review gives a best position margin: the highest that the least position margin
-  can be under any one permitted rotation, with every hole at its measured size.
 - Holes are matched by their exact ids. A hole that's missing, repeated or not on the drawing gets
   the part no verdict, and so does an unknown field in a file, or a length with a decimal point.

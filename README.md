@@ -32,8 +32,9 @@ the true position. `margin` is the tolerance plus the bonus, less that error. `-
 same report as JSON.
 
 A position error is rounded up to a whole micrometer, after a picometer is forgiven, so a hole
-that's exactly on its limit passes. The rotation is chosen by those same rounded errors. So
-permitting more of it never makes a verdict worse, and rounding leaves no exception to that.
+that's exactly on its limit passes. Lengths are limited to 10 m so that floating-point rounding
+stays below that picometer. The rotation is chosen by those same rounded errors. So permitting more
+of it never makes a verdict worse, and rounding leaves no exception to that.
 
 A hole that rework can't save reads "oversized", "undersized" or "out of position", and sends the
 part to review. It's "undersized", wherever it is, if it's too small and has no room for `min_cut`.
@@ -99,7 +100,8 @@ Both files are JSON, and examples/ has samples. Every length is a whole number o
 
 The measurements have the same `datums`, and `holes` with an `id`, `x`, `y` and `diameter`. They're
 in the measuring machine's own coordinates, seen from the same side as the drawing. If the drawing has
-no clocking feature, a measured one is ignored.
+no clocking feature, a measured one is ignored, even at the center, but it still has to be a point
+within 10 m.
 
 ## The library
 
