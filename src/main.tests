@@ -7,7 +7,7 @@ const good_part: Str = embed "../examples/accept.json"
 const reworkable_part: Str = embed "../examples/rework.json"
 const lost_part: Str = embed "../examples/review.json"
 
-fn with_tool(scene: fn()) { scenarios.run(main, autostart: false, scene) }
+pub fn with_tool(scene: fn()) { scenarios.run(main, autostart: false, scene) }
 
 fn run_on(drawing_json: [u8], measurements_json: [u8]) -> CommandResult {
   write_file("drawing", drawing_json)
