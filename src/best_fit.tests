@@ -285,68 +285,57 @@ fn Sample.errors_at(self, degrees: F64) -> List<F64> {
   })
 }
 
-// What the spec makes of the part at one rotation.
-data Outcome { lost: Int = 0, cut: Int = 0, margin: F64 = 1e9 }
+// What NOTES.md makes of the part at one rotation. A hole that's the wrong size is also counted
+// with the rest, as one of the nearest good size.
+data Outcome {
+  wrong_size: Int = 0,
+  lost: Int = 0,
+  cut: Int = 0,
+  bored: Int = 0,
 
-fn Sample.outcome_at(self, degrees: F64) -> Outcome {
-  var outcome = Outcome {}
-  for i, error in @errors_at(degrees) {
-    callout = @callout_of(i)
-    diameter = @measurements.holes[i].diameter
-    room = F64(callout.position_tolerance) - error + 1e-9
-    margin_now = room + if callout.earns_bonus { F64(diameter - 500) } else { 0.0 }
-    margin_if_cut = room
-      + if callout.earns_bonus { F64(20 - callout.min_rework_range) } else { 0.0 }
-    is_bad = diameter < 500 or margin_now < 0.0
-    is_borable = can_bore(callout, diameter, whole((error - 1e-9).ceil()))
-    is_enlargeable = margin_if_cut >= 0.0 and can_cut(callout, diameter)
-    if diameter > 520 or (is_bad and not is_enlargeable and not is_borable) {
-      outcome.lost += 1
-    } else if is_bad {
-      outcome.cut += 1
-    }
-
-    outcome.margin = min(outcome.margin, margin_now)
-  }
-
-  outcome
+  // The tightest hole's margin, or the worst one's if they're all lost.
+  margin: Int = 0,
 }
 
-fn Outcome.verdict(self) -> Verdict {
-  if @lost > 0 { :engineering_review } else if @cut > 0 { :rework } else { :accept }
-}
-
-// How well a rotation meets NOTES.md's order of preference. The greater rank is the better one.
-type Rank = (Int, Int, Int, Int)
-
-fn Sample.rank(self, errors: [Int]) -> Rank {
-  var lost = 0, cut = 0, bored = 0, tightest = Int.max_value(), worst_miss = Int.min_value()
+fn outcome_with(sample: Sample, errors: [Int]) -> Outcome {
+  var outcome = Outcome {}, tightest = Int.max_value(), worst_lost = Int.max_value()
   for i, error in errors {
-    callout = @callout_of(i)
-    var size = min(@measurements.holes[i].diameter, callout.max_diameter)
+    (callout, diameter) = (sample.callout_of(i), sample.measurements.holes[i].diameter)
+    var size = min(diameter, callout.max_diameter)
     if not can_cut(callout, size) { size = max(size, callout.min_diameter) }
+    if size != diameter { outcome.wrong_size += 1 }
+
     is_undersized = size < callout.min_diameter
     if_cut = margin_at(callout, callout.max_diameter - callout.min_rework_range, error)
     margin = if is_undersized { if_cut } else { margin_at(callout, size, error) }
-    is_bad = is_undersized or margin < 0
-    is_enlargeable = if_cut >= 0 and can_cut(callout, size)
-    if is_bad and not is_enlargeable and can_bore(callout, size, error) {
-      cut += 1
-      bored += 1
-      tightest = min(tightest, spare_if_bored(callout, size, error))
-    } else if is_bad and not is_enlargeable {
-      lost += 1
-      worst_miss = max(worst_miss, -margin)
-    } else if is_bad {
-      cut += 1
-      tightest = min(tightest, if_cut)
-    } else {
+    if not is_undersized and margin >= 0 {
       tightest = min(tightest, margin)
+    } else if if_cut >= 0 and can_cut(callout, size) {
+      outcome.cut += 1
+      tightest = min(tightest, if_cut)
+    } else if can_bore(callout, size, error) {
+      outcome.cut += 1
+      outcome.bored += 1
+      tightest = min(tightest, spare_if_bored(callout, size, error))
+    } else {
+      outcome.lost += 1
+      worst_lost = min(worst_lost, margin)
     }
   }
 
-  (-lost, -cut, -bored, if lost == errors.size { -worst_miss } else { tightest })
+  Outcome { ..outcome, margin: if outcome.lost == errors.size { worst_lost } else { tightest } }
 }
+
+fn outcome_at(sample: Sample, degrees: F64) -> Outcome {
+  outcome_with(sample, sample.errors_at(degrees).map(error => whole((error - 1e-9).ceil())))
+}
+
+fn Outcome.verdict(self) -> Verdict {
+  if @wrong_size + @lost > 0 { :engineering_review } else if @cut > 0 { :rework } else { :accept }
+}
+
+// Of two rotations, the one with the greater rank comes earlier in the order of preference.
+fn Outcome.rank(self) -> (Int, Int, Int, Int) { (-@lost, -@cut, -@bored, @margin) }
 
 fn margin_at(callout: Callout, size: Int, error: Int) -> Int {
   bonus = if callout.earns_bonus { size - callout.min_diameter } else { 0 }
@@ -376,22 +365,37 @@ fn spare_if_bored(callout: Callout, size: Int, error: Int) -> Int {
   spare
 }
 
-fn Sample.rank_at(self, degrees: F64) -> Rank {
-  @rank(@errors_at(degrees).map(error => whole((error - 1e-9).ceil())))
+// Checks the report against the model at the report's own rotation, and returns the model's outcome
+// for the report's errors.
+fn expect_true_report(sample: Sample, report: Report) -> Outcome {
+  degrees = report.alignment.pattern_rotation_degrees
+  expect degrees.abs() <= sample.drawing.max_rotation_degrees
+
+  reported = report.holes.map(each => Int(each.judgment.position_error))
+  for i, error in sample.errors_at(degrees) {
+    expect error - 1e-5 <= F64(reported[i]) < error + 1.0
+  }
+
+  // The model's own errors are rounded a little differently, but lose and cut as many holes.
+  (found, modeled) = (outcome_with(sample, reported), outcome_at(sample, degrees))
+  expect (found.lost, found.cut) == (modeled.lost, modeled.cut)
+  expect report.verdict == modeled.verdict()
+  found
 }
 
 fn Sample.expect_best_rank(self, rivals: [F64]) {
   report = @report()
-  errors = report.holes.map(each => Int(each.judgment.position_error))
-  for i, error in @errors_at(report.alignment.pattern_rotation_degrees) {
-    expect error - 1e-5 <= F64(errors[i]) < error + 1.0
+  found = expect_true_report(self, report)
+  for degrees in rivals {
+    rival = outcome_at(self, degrees)
+    expect found.rank() >= rival.rank()
+    if rival.verdict() == :accept { expect report.position_margin >= rival.margin }
   }
 
-  found = @rank(errors)
-  for degrees in rivals { expect found >= @rank_at(degrees) }
-
   // In a tie, the pattern stays on its datums.
-  if report.alignment.pattern_rotation_degrees != 0.0 { expect found > @rank_at(0.0) }
+  if report.alignment.pattern_rotation_degrees != 0.0 {
+    expect found.rank() > outcome_at(self, 0.0).rank()
+  }
 }
 
 // The least position margin at this rotation, unrounded, with every hole at its measured size.
@@ -415,26 +419,7 @@ fn Sample.report(self) -> Report { inspect(@drawing, @measurements) }
 
 test "the report is true of the one rotation that it gives" (seed: u32) {
   made = either_way(sample, seed)
-  report = made.report()
-  degrees = report.alignment.pattern_rotation_degrees
-  expect degrees.abs() <= made.drawing.max_rotation_degrees
-  expect report.verdict == made.outcome_at(degrees).verdict()
-  for i, error in made.errors_at(degrees) {
-    expect error - 1e-5 <= F64(report.holes[i].judgment.position_error) < error + 1.0
-  }
-}
-
-test "no permitted rotation does better" {
-  made = either_way(sample, u32(each(0..400)))
-  report = made.report()
-  found = made.outcome_at(report.alignment.pattern_rotation_degrees)
-  limit = made.drawing.max_rotation_degrees
-  steps = if limit == 180.0 { 4000 } else { 100 }
-  for step in -steps..=steps {
-    other = made.outcome_at(limit * F64(step) / F64(steps))
-    if other.lost == 0 { expect found.lost == 0 and found.cut <= other.cut }
-    if other.verdict() == :accept { expect F64(report.position_margin) >= other.margin.floor() }
-  }
+  _ = expect_true_report(made, made.report())
 }
 
 test "no permitted rotation comes earlier in the order of preference, whatever the verdict" {
