@@ -9,6 +9,10 @@ pub data Sample { drawing: Drawing, measurements: Measurements }
 
 pub fn Sample.report(self) -> Report { inspect(@drawing, @measurements) }
 
+pub fn Sample.callout_of(self, i: Int) -> Callout {
+  @drawing.holes[i].callout else @drawing.callout
+}
+
 pub const origin = Point { x: 0, y: 0 }
 
 pub const bolt_hole = Callout {
