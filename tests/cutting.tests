@@ -1,8 +1,10 @@
 // A part that's cut as its report says is then accepted.
+import random
 import server/scenarios
-import /acceptance { MeasuredHole }
+import /acceptance { Coordinate, MeasuredHole, inspect }
 import ./helpers/command { run_on }
-import ./helpers/samples { Made, borable_with_least_cut, good, ring }
+import ./helpers/random_parts { each_extras, each_kind, random_part }
+import ./helpers/samples { Made, Sample, borable_with_least_cut, good, ring }
 
 test "a part is accepted once one hole is bored and another is enlarged, as told" with scenarios {
   var made =
@@ -21,4 +23,43 @@ test "a part is accepted once one hole is bored and another is enlarged, as told
   cut = run_on(made)
   expect cut.exit_code == 0
   expect cut.stdout.starts_with("ACCEPT\nLeast margins, in micrometers: size 10, position 9\n")
+}
+
+// If the part is for rework, this cuts each hole to the size that's picked from its range, lands
+// each bore anywhere within its accuracy, and inspects the part again.
+fn expect_accepted_once_cut(sample: Sample, seed: u32, pick: fn(Int, Int) -> Int) {
+  report = sample.report()
+  if report.verdict != :rework { return }
+
+  var rng = random.new(seed), cut = copy sample.measurements
+  for i, reported in report.holes {
+    if reported.judgment.finding is :enlarge(rework) {
+      cut.holes[i].diameter = pick(rework.min_diameter, rework.max_diameter)
+    } else if reported.judgment.finding is :bore(bore) {
+      aim = reported.bore_as_measured else panic("a bore has an aim")
+      accuracy = sample.callout_of(i).boring_accuracy else panic("only a callout permits a bore")
+      stray_x = rng.between(-accuracy, accuracy)
+      stray_y = rng.between(-1, 1) * (accuracy * accuracy - stray_x * stray_x).isqrt()
+
+      // A file couldn't describe a hole that's bored beyond the largest coordinate.
+      x = Coordinate.of(aim.x + stray_x) else return
+      y = Coordinate.of(aim.y + stray_y) else return
+      diameter = pick(bore.min_diameter, bore.max_diameter)
+      cut.holes[i] = MeasuredHole { id: reported.id, x, y, diameter }
+    }
+  }
+
+  expect inspect(sample.drawing, cut).verdict == :accept
+}
+
+test "a part is accepted after its rework, anywhere in the suggested ranges" (seed: u32) {
+  made = random_part(each_kind(), seed, each_extras())
+  var rng = random.new(seed +% 3)
+  expect_accepted_once_cut(made, seed, (low, high) => [low, high][rng.below(2)])
+  expect_accepted_once_cut(made, seed, (low, high) => rng.between(low, high))
+}
+
+test "a part where rounding decides is accepted once it's cut to the low ends of its ranges" {
+  seed = u32(each(0..2000))
+  expect_accepted_once_cut(random_part(:knife_edge, seed), seed, (low, _) => low)
 }

@@ -25,6 +25,12 @@ pub fn refusal(message: Str) -> CommandResult {
   CommandResult { exit_code: 2, stderr: "acceptance: {message}\n" }
 }
 
+// Checks that the part goes to rework, with this finding and this last line.
+pub fn expect_bore(outcome: CommandResult, finding: Str, last_line: Str) {
+  expect outcome.exit_code == 3
+  expect outcome.stdout.contains("  {finding}\n") and outcome.stdout.ends_with("\n\n{last_line}\n")
+}
+
 // For what a Sample can't hold, such as a value that's out of range. The test fails unless
 // `written` is in the file exactly once.
 pub fn rewritten(file: Str, written: Str, replacement: Str) -> Text {
