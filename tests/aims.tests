@@ -4,7 +4,18 @@ import /acceptance { Aim, Datums, Point, Report }
 import ./helpers/command { expect_bore, run_on }
 import ./helpers/model { margin_at, placed }
 import ./helpers/random_parts { Extras, each_kind, random_part }
-import ./helpers/samples { Made, Sample, borable_with_least_cut, good, ring }
+import ./helpers/samples {
+  Made, Sample, borable, borable_with_least_cut, bore_to, findings, good, ring,
+}
+
+test "a bore is aimed at the turned pattern, and its aim on the datums leaves that turn out" {
+  ahead = Made { ahead: 100 }
+  pilot = Made { diameter: 5000, outward: 499, ahead: 100 }
+  report = ring([pilot, ahead, ahead, ahead], borable, rotation: 1.0).report()
+  expect findings(report) == [bore_to(500, 8000), :pass, :pass, :pass]
+  expect report.holes[0].bore_as_measured == Aim { x: 400_000, y: 100 }
+  expect report.holes[0].bore_on_datums == Aim { x: 400_000, y: 100 }
+}
 
 test "an aim that's beyond 10 m is printed as it is" with scenarios {
   pilot = Made { diameter: 5000, outward: -300 }

@@ -1,10 +1,10 @@
 // A part that's cut as its report says is then accepted.
 import random
 import server/scenarios
-import /acceptance { Coordinate, MeasuredHole, inspect }
+import /acceptance { Callout, Coordinate, MeasuredHole, Point, inspect }
 import ./helpers/command { run_on }
 import ./helpers/random_parts { each_extras, each_kind, random_part }
-import ./helpers/samples { Made, Sample, borable_with_least_cut, good, ring }
+import ./helpers/samples { Made, Sample, bolt_hole, borable_with_least_cut, findings, good, ring }
 
 test "a part is accepted once one hole is bored and another is enlarged, as told" with scenarios {
   var made =
@@ -62,4 +62,37 @@ test "a part is accepted after its rework, anywhere in the suggested ranges" (se
 test "a part where rounding decides is accepted once it's cut to the low ends of its ranges" {
   seed = u32(each(0..2000))
   expect_accepted_once_cut(random_part(:knife_edge, seed), seed, (low, _) => low)
+}
+
+// The clocking feature is measured `askew` of its place, so that the datums turn the ring a little.
+fn large_ring(radius: Int, askew: Int, holes: [Made]) -> Sample {
+  var made = ring(holes, Callout { ..bolt_hole, min_cut: 20 }, rotation: 0.02, radius: radius)
+  made.measurements.datums.clocking = Point { x: askew, y: 380_000 }
+  made
+}
+
+// At its best turn, H1's error is 290 and 0.83 picometers.
+test "a part that's cut as told is accepted, though a hole needs most of the picometer" {
+  holes = [Made { outward: 145, ahead: 1 }, Made { outward: 120, ahead: -20 }, good, good]
+  var made = large_ring(1_200_000, askew: 20, holes: holes)
+  expect made.report().verdict == :rework
+  expect findings(made.report()) is [:enlarge(_), :enlarge(_), :pass, :pass]
+  expect_accepted_once_cut(made, 0, (low, _) => low)
+
+  made.measurements.holes[0].diameter = 8090
+  made.measurements.holes[1].diameter = 8044
+  expect made.report().verdict == :accept
+}
+
+// Here it's 244 and 0.9999 picometers, which only rounding tells from a whole one.
+test "a part that's cut as told is accepted, though a hole needs all of the picometer" {
+  holes = [
+    Made { outward: 122, ahead: 1 },
+    Made { outward: 115, ahead: 19 },
+    good,
+    Made { ahead: 21 },
+  ]
+  made = large_ring(1_000_000, askew: 8, holes: holes)
+  expect made.report().verdict == :rework
+  expect_accepted_once_cut(made, 0, (low, _) => low)
 }
