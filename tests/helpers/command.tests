@@ -38,6 +38,11 @@ pub fn rewritten(file: Str, written: Str, replacement: Str) -> Text {
   file.replace(written, replacement)
 }
 
+// Adds a field, such as `"min_cut": -1`, to the only callout in a drawing's file.
+pub fn with_callout_field(drawing: Str, field: Str) -> Text {
+  rewritten(drawing, `"earns_bonus"`, field + `, "earns_bonus"`)
+}
+
 // As a user would, this leaves out each field that has its default. `json.encode` would write them
 // all, and then no test would notice a wrong default.
 pub fn drawing_file(sample: Sample) -> Text {
