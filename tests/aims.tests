@@ -8,6 +8,35 @@ import ./helpers/samples {
   Made, Sample, borable, borable_with_least_cut, bore_to, findings, good, ring,
 }
 
+test "a bore's aim is given as the part lay, and on its datums" with scenarios {
+  made = ring([Made { outward: 160 }, good, good, good], borable)
+  quarter_turned = made.moved((x, y) => Point { x: 500_000 - y, y: 600_000 + x })
+  expect_bore(
+    run_on(quarter_turned),
+    "bore 25 off center to 8080..8100",
+    "Bore H1 at (500000, 1000135) as measured, or (400135, 0) on the datums",
+  )
+
+  printed = run_on(quarter_turned, "--json").stdout
+  expect printed.contains(
+    `{"id":"H1","bore_as_measured":{"x":500000,"y":1000135},"bore_on_datums":{"x":400135,"y":0},`
+      + `"judgment":{"finding":{"type":"bore","move":25,"min_diameter":8080,"max_diameter":8100},`
+  )
+  expect printed.count("bore_") == 2
+}
+
+test "a drawing with no clocking feature gets no aim on the datums" with scenarios {
+  made = ring([Made { outward: 160 }, good, good, good], borable).unclocked()
+  expect_bore(
+    run_on(made),
+    "bore 25 off center to 8080..8100",
+    "Bore H1 at (400135, 0) as measured",
+  )
+
+  printed = run_on(made, "--json").stdout
+  expect printed.contains("bore_as_measured") and not printed.contains("bore_on_datums")
+}
+
 test "a bore is aimed at the turned pattern, and its aim on the datums leaves that turn out" {
   ahead = Made { ahead: 100 }
   pilot = Made { diameter: 5000, outward: 499, ahead: 100 }

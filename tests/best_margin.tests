@@ -1,6 +1,8 @@
 // The best position margin, which only a report for review has.
+import server/scenarios
 import /acceptance { Callout }
-import ./helpers/samples { Made, bolt_hole, findings, good, ring }
+import ./helpers/command { run_on }
+import ./helpers/samples { Made, bolt_hole, borable, findings, good, ring }
 
 test "a report for review gives the best margin that the drawing's rotation would allow" {
   stray = [Made { ahead: 1000 }, good, good, good]
@@ -33,4 +35,28 @@ test "a report for acceptance or rework has no best margin" {
   expect ring([each(good, Made { diameter: 7990 }), good], rotation: 1.0)
       .report().best_position_margin
     is none
+}
+
+test "a report for review prints the best position margin after the least margins" with scenarios {
+  // Every hole is 160 too far along the x axis.
+  holes = [Made { outward: 160 }, Made { ahead: -160 }, Made { outward: -160 }, Made { ahead: 160 }]
+  off_center = ring(holes, rotation: 1.0)
+  held = run_on(off_center)
+  lines = held.stdout.lines()
+  expect held.exit_code == 4
+  expect lines[1] == "Least margins, in micrometers: size 20, position -420"
+  expect lines[2] == "Best position margin at any permitted rotation, in micrometers: -100"
+  expect lines[3].starts_with("Rotation")
+  expect run_on(off_center, "--json").stdout
+    .contains(`"position_margin":-420,"best_position_margin":-100,`)
+
+  as_drawn = ring([good; 4], rotation: 1.0)
+  expect not run_on(as_drawn).stdout.contains("Best")
+  expect not run_on(as_drawn, "--json").stdout.contains("best")
+}
+
+test "a hole that's beyond a bore's reach has its best margin as measured" with scenarios {
+  held = run_on(ring([Made { outward: 180, ahead: 5 }, good, good, good], borable))
+  expect held.exit_code == 4 and held.stdout.contains("-141  out of position\n")
+  expect held.stdout.contains("at any permitted rotation, in micrometers: -141\n")
 }
