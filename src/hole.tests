@@ -1,18 +1,9 @@
-const with_bonus = Callout {
-  min_diameter: 8000,
-  max_diameter: 8100,
-  position_tolerance: 200,
-  earns_bonus: true,
-}
+import /tests/helpers/samples { bolt_hole, borable, bore_to, enlarge_to }
 
-const without_bonus = Callout { ..with_bonus, earns_bonus: false }
-
-fn enlarge_to(min_diameter: Diameter) -> Finding {
-  :enlarge(Rework { min_diameter, max_diameter: 8100 })
-}
+const without_bonus = Callout { ..bolt_hole, earns_bonus: false }
 
 test "size limits hold to the micrometer" {
-  callout = each(with_bonus, without_bonus)
+  callout = each(bolt_hole, without_bonus)
   expect judge(callout, 7999, 0).finding == enlarge_to(8000)
   expect judge(callout, 8000, 0).finding == :pass
   expect judge(callout, 8100, 0).finding == :pass
@@ -20,19 +11,19 @@ test "size limits hold to the micrometer" {
 }
 
 test "a larger hole earns room only if the drawing says so" {
-  expect judge(with_bonus, 8040, 240).finding == :pass
+  expect judge(bolt_hole, 8040, 240).finding == :pass
   expect judge(without_bonus, 8040, 200).finding == :pass
   expect judge(without_bonus, 8040, 201).finding == :out_of_position
 }
 
 test "a hole is enlarged for position, but not past its largest size" {
-  expect judge(with_bonus, 8040, 241).finding == enlarge_to(8041)
-  expect judge(with_bonus, 7900, 300).finding == enlarge_to(8100)
-  expect judge(with_bonus, 8040, 301).finding == :out_of_position
+  expect judge(bolt_hole, 8040, 241).finding == enlarge_to(8041)
+  expect judge(bolt_hole, 7900, 300).finding == enlarge_to(8100)
+  expect judge(bolt_hole, 8040, 301).finding == :out_of_position
 }
 
 test "an oversized hole doesn't pass on position credit, and earns none for its excess" {
-  expect judge(with_bonus, 8150, 320) == Judgment {
+  expect judge(bolt_hole, 8150, 320) == Judgment {
     finding: :oversized,
     diameter: 8150,
     margin_above_min: 150,
@@ -44,34 +35,28 @@ test "an oversized hole doesn't pass on position credit, and earns none for its 
 }
 
 test "with zero tolerance, a hole has only the room that it earns" {
-  callout = Callout { ..with_bonus, position_tolerance: 0 }
+  callout = Callout { ..bolt_hole, position_tolerance: 0 }
   expect judge(callout, 8000, 0).finding == :pass
   expect judge(callout, 8000, 1).finding == enlarge_to(8001)
 }
 
 test "a hole is offered rework only if the range is as wide as its callout asks" {
-  callout = Callout { ..with_bonus, min_rework_range: 20 }
+  callout = Callout { ..bolt_hole, min_rework_range: 20 }
   expect judge(callout, 8020, 241).finding == enlarge_to(8041)
   expect judge(callout, each(7990, 8020, 8079), 280).finding == enlarge_to(8080)
   expect judge(callout, each(7990, 8020, 8080), 281).finding == :out_of_position
 }
 
 test "an undersized hole that needs no bonus has the whole range" {
-  callout = Callout { ..each(with_bonus, without_bonus), min_rework_range: 100 }
+  callout = Callout { ..each(bolt_hole, without_bonus), min_rework_range: 100 }
   expect judge(callout, 7990, 200).finding == enlarge_to(8000)
   expect judge(callout, 7990, 201).finding == :out_of_position
-}
-
-const borable = Callout { ..with_bonus, boring_accuracy: 4 }
-
-fn bore_to(move: Size, min_diameter: Diameter) -> Finding {
-  :bore(Bore { move, min_diameter, max_diameter: 8100 })
 }
 
 test "a hole is bored off center only if its callout permits, and it would otherwise be lost" {
   expect judge(borable, 8020, 320).finding == bore_to(25, 8080)
   expect judge(Callout { ..borable, boring_accuracy: 0 }, 8020, 320).finding == bore_to(25, 8072)
-  expect judge(with_bonus, 8020, 320).finding == :out_of_position
+  expect judge(bolt_hole, 8020, 320).finding == :out_of_position
   expect judge(borable, 8020, 220).finding == :pass
   expect judge(borable, 8020, 300).finding == enlarge_to(8100)
   expect judge(borable, 8101, 320).finding == :oversized
@@ -104,20 +89,20 @@ test "with no bonus, a bore has to land within the tolerance itself" {
 
 test "a hole is cut only if the least cut leaves a range that's as wide as its callout asks" {
   range = each(0, 30)
-  callout = Callout { ..each(with_bonus, borable), min_rework_range: range, min_cut: 80 - range }
+  callout = Callout { ..each(bolt_hole, borable), min_rework_range: range, min_cut: 80 - range }
   expect judge(callout, 8020, 222).finding == enlarge_to(8100 - range)
   expect judge(callout, 8021, 222).finding == :out_of_position
   expect judge(callout, 8022, 222).finding == :pass
 }
 
-test "a bore needs that room too, beyond what its move takes" {
+test "a bore needs room for the least cut and its range, beyond what its move takes" {
   callout = Callout { ..borable, min_rework_range: 10, min_cut: 20 }
   expect judge(callout, 8020, 320).finding == bore_to(20, 8090)
   expect judge(callout, 8021, 320).finding == :out_of_position
 }
 
 test "an undersized hole with no room for a cut is given up for its size, wherever it is" {
-  callout = Callout { ..each(with_bonus, without_bonus, borable), min_cut: 102 }
+  callout = Callout { ..each(bolt_hole, without_bonus, borable), min_cut: 102 }
   expect judge(callout, 7998, 0).finding == enlarge_to(8100)
   expect judge(callout, 7999, each(0, 250, 5000)).finding == :undersized
   expect judge(callout, 8000, 0).finding == :pass

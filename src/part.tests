@@ -1,11 +1,6 @@
-const datums = Datums { center: Point { x: 0, y: 0 } }
+import /tests/helpers/samples { bolt_hole, origin }
 
-const bolt_hole = Callout {
-  min_diameter: 8000,
-  max_diameter: 8100,
-  position_tolerance: 200,
-  earns_bonus: true,
-}
+const datums = Datums { center: origin }
 
 fn drawing_of(ids: [Str]) -> Drawing {
   holes = ids.map(id => DrawnHole { id, x: 1, y: 2 })

@@ -84,7 +84,8 @@ test "a part that's cut as told is accepted, though a hole needs most of the pic
   expect made.report().verdict == :accept
 }
 
-// Here it's 244 and 0.9999 picometers, which only rounding tells from a whole one.
+// At its best turn, H1's error is 244 and 0.9999 picometers, which only rounding tells from a whole
+// one.
 test "a part that's cut as told is accepted, though a hole needs all of the picometer" {
   holes = [
     Made { outward: 122, ahead: 1 },

@@ -1,8 +1,7 @@
 // Which rotation is chosen, on rings that can be worked out by hand. src/best_fit.tests compares it
 // with a model, on random parts.
 import /acceptance {
-  Callout, Datums, Drawing, DrawnHole, Finding, MeasuredHole, Measurements, Point, Tolerance,
-  Verdict, inspect,
+  Callout, Datums, Drawing, DrawnHole, Finding, MeasuredHole, Measurements, Point, Verdict, inspect,
 }
 import ./helpers/samples {
   Made, bolt_hole, borable, borable_with_least_cut, bore_to, enlarge_to, errors, findings, good,
@@ -28,11 +27,10 @@ test "a pattern that's turned as a whole passes only if the drawing lets it turn
 }
 
 test "holes that need opposite turns don't each get their own" {
-  expect ring([Made { ahead: 160 }, good, good, good], rotation: 180.0).report().verdict == :accept
-  expect ring([good, good, Made { ahead: -160 }, good], rotation: 180.0).report().verdict == :accept
-  expect ring([Made { ahead: 160 }, good, Made { ahead: -160 }, good], rotation: 180.0)
-      .report().verdict
-    == :engineering_review
+  (ahead, behind) = (Made { ahead: 160 }, Made { ahead: -160 })
+  expect ring([ahead, good, good, good], rotation: 180.0).report().verdict == :accept
+  expect ring([good, good, behind, good], rotation: 180.0).report().verdict == :accept
+  expect ring([ahead, good, behind, good], rotation: 180.0).report().verdict == :engineering_review
 }
 
 test "the rotation favors a small hole, since a large one has more room" {
@@ -55,11 +53,8 @@ test "a hole of exactly the smallest size is left uncut, if a turn can pass it" 
 
 test "a hole that's too large to rework is turned to pass at its own size" {
   large = Made { diameter: 8095, ahead: 255 }
-  report = ring(
-    [large, good, good, good],
-    Callout { ..bolt_hole, min_rework_range: 20 },
-    rotation: 1.0,
-  ).report()
+  callout = Callout { ..bolt_hole, min_rework_range: 20 }
+  report = ring([large, good, good, good], callout, rotation: 1.0).report()
 
   // Errors of 292.5 and 217.5 leave the same margin, against the 295 and 220 that are allowed.
   expect (report.verdict, report.position_margin) == (:accept, 2)
@@ -114,7 +109,7 @@ test "every hole is reworked, however many there are, when that's what it takes 
   expect findings(report).all(finding => finding is :enlarge(_))
 }
 
-test "more holes are cut, if cutting one would leave too little room for boring error" {
+test "more holes are cut, if cutting one would leave too narrow a range" {
   made = [Made { ahead: 259 }, good, good, good]
   expect findings(ring(made, rotation: 1.0).report()) == [enlarge_to(8100), :pass, :pass, :pass]
 
@@ -128,11 +123,8 @@ test "more holes are cut, if cutting one would leave too little room for boring 
 test "a part goes to review only if no sharing of the error leaves wide enough ranges" {
   (ahead, range) = (each(215..305), each(0, 1, 20, 79, 80, 81, 100))
   (if_uncut, if_cut) = (220, 300 - range)
-  report = ring(
-    [Made { ahead }, good, good, good],
-    Callout { ..bolt_hole, min_rework_range: range },
-    rotation: 1.0,
-  ).report()
+  callout = Callout { ..bolt_hole, min_rework_range: range }
+  report = ring([Made { ahead }, good, good, good], callout, rotation: 1.0).report()
   cut = findings(report).count(finding => finding is :enlarge(_))
   if 2 * ahead < 2 * if_uncut {
     expect report.verdict == :accept
@@ -162,25 +154,19 @@ test "an undersized hole's margin counts at its largest size" {
 test "an undersized hole's margin counts at its largest size less its least rework range" {
   other = Made { diameter: 8021 }
   made = [Made { diameter: 7999, ahead: 100 }, other, other, other]
+  callout = Callout { ..bolt_hole, min_rework_range: 20 }
 
-  // Now 280 and 221 are allowed.
-  expect errors(ring(made, Callout { ..bolt_hole, min_rework_range: 20 }, rotation: 1.0).report())
-    == [130, 71, 71, 71]
+  // Errors of 129.5 and 70.5 leave the same margin, against the 280 and 221 that are allowed.
+  expect errors(ring(made, callout, rotation: 1.0).report()) == [130, 71, 71, 71]
 }
 
 test "a hole that has no room for a cut is turned to pass, and the others are cut instead" {
   made = [Made { diameter: 8070, ahead: 250 }, good, good, good]
-  accuracy: Tolerance? = each(none, 4)
-  expect findings(
-    ring(made, Callout { ..bolt_hole, boring_accuracy: accuracy, min_cut: 30 }, rotation: 1.0)
-      .report()
-  ) == [enlarge_to(8100), :pass, :pass, :pass]
+  callout = each(bolt_hole, borable)
+  with_room = ring(made, Callout { ..callout, min_cut: 30 }, rotation: 1.0).report()
+  expect findings(with_room) == [enlarge_to(8100), :pass, :pass, :pass]
 
-  report = ring(
-    made,
-    Callout { ..bolt_hole, boring_accuracy: accuracy, min_cut: 31 },
-    rotation: 1.0,
-  ).report()
+  report = ring(made, Callout { ..callout, min_cut: 31 }, rotation: 1.0).report()
   expect findings(report) == [:pass, enlarge_to(8066), enlarge_to(8066), enlarge_to(8066)]
 }
 
@@ -266,11 +252,8 @@ test "an undersized hole with no room for a cut is fitted with the rest" {
 }
 
 test "a ring of undersized holes with no room for a cut is still turned into line" {
-  report = ring(
-    [Made { diameter: 7999, ahead: 200 }; 4],
-    Callout { ..bolt_hole, min_cut: 102 },
-    rotation: 1.0,
-  ).report()
+  callout = Callout { ..bolt_hole, min_cut: 102 }
+  report = ring([Made { diameter: 7999, ahead: 200 }; 4], callout, rotation: 1.0).report()
   expect findings(report) == [:undersized; 4]
   expect errors(report) == [1; 4]
 }
