@@ -93,7 +93,7 @@ Both files are JSON, and examples/ has samples. Every length is a whole number o
 | `max_rotation_degrees` | How far the pattern may turn either way. 0 fixes it, and 180 frees it, as it must be if there's no clocking feature |
 | `clocking_distance_tolerance` | How far the measured distance from center to clocking feature may be from the drawn one, either way. Beyond that, the part gets no verdict. It's 1000 if left out, and ignored if there's no clocking feature |
 | `callout` | `min_diameter`, `max_diameter`, `position_tolerance` (a diameter) and `earns_bonus`, which is true for a tolerance at maximum material condition |
-| `callout.min_rework_range` | The room to leave for boring error. A hole is offered rework only if the range's upper end less its lower end is at least this. It can be up to `max_diameter` less `min_diameter`, and is 0 if left out, in a hole's own callout too |
+| `callout.min_rework_range` | The room to leave for error in the size of a cut. A hole is offered rework only if the range's upper end less its lower end is at least this. It can be up to `max_diameter` less `min_diameter`, and is 0 if left out, in a hole's own callout too |
 | `callout.min_cut` | The least by which a cut must increase a hole's diameter. No range starts below the measured diameter plus this, and a bore off center takes at least half of it from every side. A hole that fails is given up if that leaves no range, or one narrower than `min_rework_range`. It's 0 if left out, in a hole's own callout too |
 | `callout.boring_accuracy` | How far a bore's center may land from where it's aimed. If it's left out, holes keep their centers. A hole's own callout doesn't inherit it |
 | `holes` | Each hole's `id`, `x` and `y`, and its own `callout` if it differs from the pattern's. That callout is whole, and inherits nothing |

@@ -108,7 +108,7 @@ spec fn is_good_after_rework(callout: Callout, judgment: Judgment) -> Bool {
     }
   } else if judgment.finding is :bore(bore) {
     every size in bore.min_diameter..=bore.max_diameter {
-      hole.is_good_if_moved(callout, judgment.diameter, judgment.position_error, bore.move, size)
+      hole.is_good_if_bored(callout, judgment.diameter, judgment.position_error, bore.move, size)
     }
   } else {
     hole.conforms(callout, judgment.diameter, judgment.position_error)

@@ -3,6 +3,8 @@
 
 must not panic
 
+part proofs/hole
+
 import json { Json }
 
 // Ten meters. Beyond that, an alignment's rounding could outgrow what alignment.stet allows for.
@@ -21,7 +23,7 @@ pub data Callout {
   max_diameter: Diameter,
   position_tolerance: Tolerance,
   earns_bonus: Bool,  // The tolerance applies at maximum material condition, the circled M.
-  min_rework_range: Tolerance = 0,  // The room that a rework range has to leave for boring error.
+  min_rework_range: Tolerance = 0,  // The least by which a range's ends must differ.
 
   // How far a bore's center may land from where it's aimed. Without this, a hole keeps its center.
   boring_accuracy: Tolerance? = none,
@@ -65,14 +67,15 @@ pub spec fn conforms(callout: Callout, diameter: Int, position_error: Int) -> Bo
     and position_error <= callout.position_tolerance + extra_room
 }
 
-// The hole is good at both ends of a range that starts at `smallest` and is as wide as is asked.
-pub spec fn can_bore_from(callout: Callout, smallest: Int, position_error: Int) -> Bool {
+// Enlarged about its own center, the hole is good at both ends of a range that starts at `smallest`
+// and is as wide as is asked.
+pub spec fn can_enlarge_from(callout: Callout, smallest: Int, position_error: Int) -> Bool {
   conforms(callout, smallest, position_error)
     and conforms(callout, smallest + callout.min_rework_range, position_error)
 }
 
-// The callout permits this move, and `size` is in the move's range.
-pub spec fn is_good_if_moved(
+// The callout permits a bore with this move, and `size` is in the move's range.
+pub spec fn is_good_if_bored(
   callout: Callout,
   diameter: Int,
   position_error: Int,
@@ -87,16 +90,17 @@ pub spec fn is_good_if_moved(
     and conforms(callout, size, max(position_error - 2 * move, 0) + allowance)
 }
 
-// So are both ends of a range that starts at `smallest` and is as wide as is asked.
-pub spec fn can_move_from(
+// Bored with this move, the hole is good at both ends of a range that starts at `smallest` and is
+// as wide as is asked.
+pub spec fn can_bore_from(
   callout: Callout,
   diameter: Int,
   position_error: Int,
   move: Int,
   smallest: Int,
 ) -> Bool {
-  is_good_if_moved(callout, diameter, position_error, move, smallest)
-    and is_good_if_moved(
+  is_good_if_bored(callout, diameter, position_error, move, smallest)
+    and is_good_if_bored(
       callout,
       diameter,
       position_error,
@@ -116,12 +120,18 @@ pub fn Callout.allowed_error(self, diameter: Diameter) -> Int {
   @position_tolerance + @bonus(diameter)
 }
 
+// The largest diameter at which a range can start, and still be as wide as is asked.
+fn Callout.highest_start(self) -> Int { @max_diameter - @min_rework_range }
+
+// What any cut has to take in: the old hole, with the least cut all around it.
+fn Callout.cleared_diameter(self, diameter: Diameter) -> Int { diameter + @min_cut }
+
 // The largest position error at which a hole that has room for a cut can be enlarged.
-pub fn Callout.enlargeable_error(self) -> Int { @allowed_error(@max_diameter - @min_rework_range) }
+pub fn Callout.enlargeable_error(self) -> Int { @allowed_error(@highest_start()) }
 
 // The least cut still leaves a range that's as wide as is asked.
 fn Callout.has_room_to_cut(self, diameter: Diameter) -> Bool {
-  diameter + @min_cut <= @max_diameter - @min_rework_range
+  @cleared_diameter(diameter) <= @highest_start()
 }
 
 pub fn Callout.is_too_small_to_save(self, diameter: Diameter) -> Bool {
@@ -138,15 +148,11 @@ pub fn Callout.centered_error(self, diameter: Diameter) -> Int {
 // hole. The 1 covers rounding its aim to whole coordinates.
 fn Callout.allowance(self) -> Size? { 2 * ((try @boring_accuracy) + 1) }
 
-// What a bore has to take in: the old hole, with the least cut all around it.
-fn Callout.cleared_diameter(self, diameter: Diameter) -> Int { diameter + @min_cut }
-
 // The largest position error at which a bore off center saves a hole that enlarging can't. It's
 // none if a bore would save no more than enlarging does.
 pub fn Callout.borable_error(self, diameter: Diameter) -> Int? {
   allowance = try @allowance()
-  highest_start = @max_diameter - @min_rework_range
-  longest_move = (highest_start - @cleared_diameter(diameter) - allowance) / 2
+  longest_move = (@highest_start() - @cleared_diameter(diameter) - allowance) / 2
   room = @enlargeable_error() - allowance
   if room < 0 or 2 * longest_move <= allowance { return none }
   room + 2 * longest_move
@@ -165,6 +171,7 @@ fn Callout.bore(self, diameter: Diameter, position_error: PositionError) -> Bore
   full_move = position_error.ceil_div(2)
   excess = position_error - @position_tolerance
   best_move = if @earns_bonus {
+    // The gap between the needs closes by 4 a step, and adding 2 rounds to the nearest whole move.
     min((@min_diameter + excess - cleared + 2) / 4, full_move)
   } else {
     (excess + allowance).ceil_div(2)
@@ -192,7 +199,7 @@ fn Callout.finding(self, diameter: Diameter, position_error: PositionError) -> F
 
   smallest_passing = @smallest_passing(position_error)
   if diameter >= smallest_passing { return :pass }
-  smallest = max(smallest_passing, diameter + @min_cut)
+  smallest = max(smallest_passing, @cleared_diameter(diameter))
   :enlarge(Rework { min_diameter: smallest, max_diameter: @max_diameter })
 }
 
@@ -220,7 +227,7 @@ pub fn judge(callout: Callout, diameter: Diameter, position_error: PositionError
     }
   }
 
-  // It leaves the room for boring error that the callout asks for.
+  // Its range is as wide as the callout asks.
   claim if result.finding is :enlarge(rework) {
     rework.max_diameter - rework.min_diameter >= callout.min_rework_range
   }
@@ -229,7 +236,7 @@ pub fn judge(callout: Callout, diameter: Diameter, position_error: PositionError
   // save it about its own center.
   claim if result.finding is :bore(_) | :oversized | :out_of_position | :undersized {
     every size: Int {
-      size < diameter + callout.min_cut or not can_bore_from(callout, size, position_error)
+      size < diameter + callout.min_cut or not can_enlarge_from(callout, size, position_error)
     }
   }
 
@@ -237,7 +244,7 @@ pub fn judge(callout: Callout, diameter: Diameter, position_error: PositionError
   claim if result.finding is :oversized | :out_of_position | :undersized {
     every move: Int {
       every size: Int {
-        not can_move_from(callout, diameter, position_error, move, size)
+        not can_bore_from(callout, diameter, position_error, move, size)
       }
     }
   }
@@ -245,7 +252,7 @@ pub fn judge(callout: Callout, diameter: Diameter, position_error: PositionError
   // A bore offers exactly its move's range, which is as wide as the callout asks.
   claim if result.finding is :bore(bore) {
     bore.max_diameter - bore.min_diameter >= callout.min_rework_range and every size: Int {
-      is_good_if_moved(callout, diameter, position_error, bore.move, size)
+      is_good_if_bored(callout, diameter, position_error, bore.move, size)
         == (bore.min_diameter <= size <= bore.max_diameter)
     }
   }
@@ -254,7 +261,7 @@ pub fn judge(callout: Callout, diameter: Diameter, position_error: PositionError
   claim if result.finding is :bore(bore) {
     every move: Int {
       every size: Int {
-        if is_good_if_moved(callout, diameter, position_error, move, size) {
+        if is_good_if_bored(callout, diameter, position_error, move, size) {
           bore.min_diameter <= size <= bore.max_diameter
             and (move <= bore.move or size > bore.min_diameter)
         }
@@ -263,12 +270,11 @@ pub fn judge(callout: Callout, diameter: Diameter, position_error: PositionError
   }
 
   // No hole is moved without permission, or cut beyond its limits. A bore that lands as far from
-  // the old center as it can still leaves none of the old wall, and one that lands as far from the
-  // true position as it can still takes the bolt. The extra micrometer is for the aim's rounding.
+  // the true position as it can still takes the bolt. The extra micrometer is for the aim's
+  // rounding.
   claim if result.finding is :bore(bore) {
     callout.boring_accuracy is some(accuracy)
       and callout.min_diameter <= bore.min_diameter <= bore.max_diameter <= callout.max_diameter
-      and bore.min_diameter - 2 * (bore.move + accuracy + 1) >= diameter
       and bore.min_diameter - max(position_error - 2 * bore.move, 0) - 2 * (accuracy + 1)
         >= callout.min_diameter - callout.position_tolerance
   }
@@ -306,35 +312,5 @@ pub fn judge(callout: Callout, diameter: Diameter, position_error: PositionError
     position_error,
     bonus: callout.bonus(diameter),
     position_margin: callout.allowed_error(diameter) - position_error,
-  }
-}
-
-// A least cut only ever raises a range's start, or takes the range away where that leaves it too
-// narrow. A bore is the one that a hole that much larger would get, and all else is as it would be
-// without a least cut.
-pub proof fn least_cut_only_raises_ranges(
-  callout: Callout,
-  diameter: Diameter,
-  error: PositionError,
-) {
-  spec judged = judge(callout, diameter, error)
-  spec any_cut = Callout { ..callout, min_cut: 0 }
-  spec without = judge(any_cut, diameter, error)
-  spec least = diameter + callout.min_cut
-  spec has_no_room = callout.max_diameter - least < callout.min_rework_range
-
-  claim Judgment { ..judged, finding: without.finding } == without
-  claim match without.finding {
-    :enlarge(_) | :bore(_) | :out_of_position if has_no_room => judged.finding
-      == if diameter < callout.min_diameter { :undersized } else { :out_of_position }
-    :enlarge(before) =>
-      judged.finding == :enlarge(Rework { ..before, min_diameter: max(before.min_diameter, least) })
-    :bore(before) => judged.finding == judge(any_cut, least, error).finding
-      and if judged.finding is :bore(after) {
-        after.min_diameter >= before.min_diameter and after.max_diameter == before.max_diameter
-      } else {
-        judged.finding is :out_of_position
-      }
-    else => judged.finding == without.finding
   }
 }

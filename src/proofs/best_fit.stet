@@ -26,7 +26,7 @@ spec fn is_wrong_size(pair: Pair) -> Bool {
 spec fn keeps_center(pair: Pair, errors: Errors) -> Bool {
   is_uncut(pair, errors)
     or (highest_start(pair) >= pair.diameter + pair.callout.min_cut
-      and hole.can_bore_from(pair.callout, highest_start(pair), error_of(pair, errors)))
+      and hole.can_enlarge_from(pair.callout, highest_start(pair), error_of(pair, errors)))
 }
 
 // It can't keep its center, but the longest move that fits the highest range saves it.
@@ -36,7 +36,7 @@ spec fn is_bored(pair: Pair, errors: Errors) -> Bool {
   spare = highest_start(pair) - pair.diameter - 2 * (accuracy + 1) - pair.callout.min_cut
   move = min(error + 1, spare) / 2
   not keeps_center(pair, errors)
-    and hole.can_move_from(pair.callout, pair.diameter, error, move, highest_start(pair))
+    and hole.can_bore_from(pair.callout, pair.diameter, error, move, highest_start(pair))
 }
 
 spec fn is_lost(pair: Pair, errors: Errors) -> Bool {
@@ -108,9 +108,9 @@ spec fn is_good(pair: Pair, errors: Errors) -> Bool {
 spec fn can_be_made_good(pair: Pair, errors: Errors) -> Bool {
   least = pair.diameter + pair.callout.min_cut
   is_good(pair, errors) or any size in least..=pair.callout.max_diameter {
-    hole.can_bore_from(pair.callout, size, error_of(pair, errors))
+    hole.can_enlarge_from(pair.callout, size, error_of(pair, errors))
       or any move in 1..=error_of(pair, errors) {
-        hole.can_move_from(pair.callout, pair.diameter, error_of(pair, errors), move, size)
+        hole.can_bore_from(pair.callout, pair.diameter, error_of(pair, errors), move, size)
       }
   }
 }
