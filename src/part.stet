@@ -110,15 +110,18 @@ pub spec fn holes_match(drawn: [DrawnHole], measured: [MeasuredHole]) -> Bool {
     and measured_ids.all(id => drawn_ids.has(id))
 }
 
+// There's a pair for each drawn hole, in order, and each has a measurement of that hole.
+pub spec fn are_pairs_of(pairs: [Pair], drawing: Drawing, measurements: Measurements) -> Bool {
+  pairs.size == drawing.holes.size and every i, pair in pairs {
+    pair.is_drawn_as(drawing.holes[i], drawing)
+      and any measured in measurements.holes { pair.is_measured_as(measured) }
+  }
+}
+
 // Matches holes by their ids, and returns them in the drawing's order.
 pub fn pair_holes(drawing: Drawing, measurements: Measurements) -> List<Pair> {
   claim succeeds == holes_match(drawing.holes, measurements.holes)
-  claim if succeeds {
-    result.size == drawing.holes.size and every i, pair in result {
-      pair.is_drawn_as(drawing.holes[i], drawing)
-        and any measured in measurements.holes { pair.is_measured_as(measured) }
-    }
-  }
+  claim if succeeds { are_pairs_of(result, drawing, measurements) }
 
   var drawn_ids = Set<Text>()
   for at, drawn in drawing.holes {
