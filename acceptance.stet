@@ -7,7 +7,9 @@ part promises
 import json { Json }
 import ./src/alignment
 import ./src/best_fit
+import ./src/clocking
 import ./src/hole
+import ./src/pairing { Pair }
 import ./src/part
 
 // What a caller passes in. Lengths are in whole micrometers.
@@ -72,8 +74,8 @@ pub Report is Json
 pub fn inspect(drawing: Drawing, measurements: Measurements) -> Report fails Mismatch {
   // Refusals: no part that matches its drawing is refused, and no other gets a verdict.
   claim succeeds
-    == (part.holes_match(drawing.holes, measurements.holes)
-      and part.clocking_matches(drawing, measurements.datums))
+    == (pairing.holes_match(drawing.holes, measurements.holes)
+      and clocking.matches(drawing, measurements.datums))
 
   // The alignment: it's the datums' own, turned no further than the drawing permits. Every hole is
   // judged under it, by its own callout and measurement.
@@ -129,8 +131,8 @@ pub fn inspect(drawing: Drawing, measurements: Measurements) -> Report fails Mis
   claim if succeeds { just_bores_have_aims(result, drawing) }
   claim if succeeds { aims_follow_moves(result, drawing, measurements) }
 
-  pairs = part.pair_holes(drawing, measurements)
-  part.check_clocking(drawing, measurements.datums)
+  pairs = pairing.pair_holes(drawing, measurements)
+  clocking.check(drawing, measurements.datums)
   on_datums = alignment.to_datums(drawing.datums, measurements.datums)
   pattern_rotation_degrees = best_fit.rotation(on_datums, pairs, drawing.max_rotation_degrees)
   shared = Alignment { ..on_datums, pattern_rotation_degrees }
@@ -175,12 +177,12 @@ fn least_position_margin(holes: [HoleReport]) -> Int {
   least(holes.map(each => each.judgment.position_margin))
 }
 
-fn judge_pair(pair: part.Pair, shared: Alignment) -> Judgment {
+fn judge_pair(pair: Pair, shared: Alignment) -> Judgment {
   error = shared.position_error(pair.true_position, pair.measured_position)
   hole.judge(pair.callout, pair.diameter, error)
 }
 
-fn report_on(pair: part.Pair, shared: Alignment, has_clocking: Bool) -> HoleReport {
+fn report_on(pair: Pair, shared: Alignment, has_clocking: Bool) -> HoleReport {
   var reported = HoleReport { id: pair.id, judgment: judge_pair(pair, shared) }
   if reported.judgment.finding is :bore(bore) {
     (wanted, actual) = (pair.true_position, pair.measured_position)
@@ -198,11 +200,11 @@ fn report_on(pair: part.Pair, shared: Alignment, has_clocking: Bool) -> HoleRepo
 fn best_margin(
   drawing: Drawing,
   measurements: Measurements,
-  pairs: [part.Pair],
+  pairs: [Pair],
   shared: Alignment,
   shared_margin: Int,
 ) -> Int {
-  proved require part.are_pairs_of(pairs, drawing, measurements)
+  proved require pairing.are_pairs_of(pairs, drawing, measurements)
   proved require shared.pattern_rotation_degrees.abs() <= drawing.max_rotation_degrees
   proved require leaves_margin(shared, shared_margin, drawing, measurements)
   claim result >= shared_margin and some_turn_leaves_margin(shared, result, drawing, measurements)

@@ -2,7 +2,7 @@
 import vectors { Vec2, vec2 }
 import ./arcs { Arc }
 import ./hole { PositionError }
-import ./part { Datums, Mismatch, Point }
+import ./part { Datums, Point }
 
 // One picometer, in micrometers. A position error is rounded up to a whole micrometer, but this
 // much is forgiven first, so that the rounding in a rotation can't fail a hole that's exactly on
@@ -34,11 +34,13 @@ fn degrees_between(from: Vec2<F64>, to: Vec2<F64>) -> F64 {
 }
 
 // Aligns the part by its reference features alone. The clocking feature only gives a direction
-// here, and part.check_clocking judges its distance from the center.
+// here, and has to have passed clocking.check.
 pub fn to_datums(drawn: Datums, measured: Datums) -> Alignment {
+  proved require drawn.clocking is none or measured.clocking is not none
+
   var datum_rotation_degrees = 0.0
   if drawn.clocking is some(drawn_clocking) {
-    measured_clocking = measured.clocking else fail Mismatch.clocking_not_measured
+    measured_clocking = measured.clocking else panic("a drawn clocking feature was measured")
     datum_rotation_degrees = degrees_between(
       offset(measured.center, measured_clocking),
       offset(drawn.center, drawn_clocking),

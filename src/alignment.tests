@@ -25,9 +25,8 @@ test "the clocking feature gives a direction, whatever its distance" {
   expect alignment.position_error(at(500, 200), at(70 - 200, 30 + 500)) == 0
 }
 
-test "a clocking feature has to be measured if it's drawn, and is ignored if it isn't" {
+test "a clocking feature that isn't drawn doesn't turn the part" {
   unclocked = Datums { center: at(0, 0) }
-  expect to_datums(clocked_on_x, unclocked) fails :clocking_not_measured
   expect to_datums(unclocked, Datums { center: at(0, 0), clocking: at(0, 9) })
     == to_datums(unclocked, unclocked)
 }

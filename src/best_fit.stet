@@ -14,8 +14,9 @@ part proofs/best_fit
 
 import ./alignment { Alignment }
 import ./arcs { Overlap, Weight, WeightedArc }
-import ./part { Pair, Point, RotationLimit }
 import ./hole { Diameter }
+import ./pairing { Pair }
+import ./part { Point, RotationLimit }
 
 // No two points are so far apart that their position error is larger than this.
 const largest_error = 12 * hole.max_length

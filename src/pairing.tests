@@ -1,3 +1,4 @@
+import ./part { Datums }
 import /tests/helpers/samples { bolt_hole, origin }
 
 const datums = Datums { center: origin }
@@ -35,40 +36,4 @@ test "each hole has to be drawn once and measured once" {
   expect pair_holes(drawing, measurements_of(["a", "b", "c"])) fails :not_drawn("c")
   expect pair_holes(drawing, measurements_of(["a", "b", "a"])) fails :measured_twice("a")
   expect pair_holes(drawing_of(["a", "a"]), measurements_of(["a"])) fails :drawn_twice("a")
-}
-
-fn clocked_at(x: Int, y: Int) -> Datums { Datums { ..datums, clocking: Point { x, y } } }
-
-fn drawing_with(drawn: Datums, clocking_distance_tolerance: Tolerance) -> Drawing {
-  Drawing { ..drawing_of(["a"]), datums: drawn, clocking_distance_tolerance }
-}
-
-test "the clocking distance is compared exactly, even where it isn't a whole number" {
-  drawing = drawing_with(clocked_at(7_000_000, 1_000_000), 0)
-  expect check_clocking(drawing, clocked_at(5_000_000, -5_000_000)) succeeds
-
-  // The second is a twentieth of a picometer beyond the limit.
-  tight = drawing_with(clocked_at(0, 9_999_000), 1000)
-  expect check_clocking(tight, clocked_at(10_000_000, 0)) succeeds
-  expect check_clocking(tight, clocked_at(10_000_000, 1)) fails :clocking_misplaced(
-    10_000_000,
-    9_999_000,
-    1000,
-  )
-}
-
-test "a refusal gives each distance to the nearest micrometer" {
-  // These are 3.61 and 12.08, and then 12.53 and 4.47.
-  expect check_clocking(
-    drawing_with(clocked_at(-5, 11), 2),
-    clocked_at(2, 3),
-  ) fails :clocking_misplaced(4, 12, 2)
-  expect check_clocking(
-    drawing_with(clocked_at(2, 4), 2),
-    clocked_at(6, -11),
-  ) fails :clocking_misplaced(13, 4, 2)
-}
-
-test "a drawing with no clocking feature ignores its tolerance" {
-  expect check_clocking(drawing_with(datums, 0), each(datums, clocked_at(0, 480_000))) succeeds
 }
