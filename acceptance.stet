@@ -134,7 +134,8 @@ pub fn inspect(drawing: Drawing, measurements: Measurements) -> Report fails Mis
   pairs = pairing.pair_holes(drawing, measurements)
   clocking.check(drawing, measurements.datums)
   on_datums = alignment.to_datums(drawing.datums, measurements.datums)
-  pattern_rotation_degrees = best_fit.rotation(on_datums, pairs, drawing.max_rotation_degrees)
+  pattern_rotation_degrees =
+    best_fit.preferred_rotation(on_datums, pairs, drawing.max_rotation_degrees)
   shared = Alignment { ..on_datums, pattern_rotation_degrees }
   holes = pairs.map(pair => report_on(pair, shared, drawing.datums.clocking is not none))
   verdict = verdict_on(holes)
@@ -210,7 +211,7 @@ fn best_margin(
   claim result >= shared_margin and some_turn_leaves_margin(shared, result, drawing, measurements)
 
   on_datums = Alignment { ..shared, pattern_rotation_degrees: 0.0 }
-  degrees = best_fit.closest_rotation(on_datums, pairs, drawing.max_rotation_degrees)
+  degrees = best_fit.rotation_for_best_margin(on_datums, pairs, drawing.max_rotation_degrees)
   found = Alignment { ..shared, pattern_rotation_degrees: degrees }
   found_margin = least(pairs.map(pair => judge_pair(pair, found).position_margin))
   prove leaves_margin(found, found_margin, drawing, measurements)

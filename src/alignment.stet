@@ -7,7 +7,7 @@ import ./part { Datums, Point }
 // One picometer, in micrometers. A position error is rounded up to a whole micrometer, but this
 // much is forgiven first, so that the rounding in a rotation can't fail a hole that's exactly on
 // its limit. That rounding is several times smaller, even for the largest coordinates.
-const rounding_allowance = 1e-6
+const forgiven_error = 1e-6
 
 // A rigid motion. It slides the measured center onto the drawn one, and then turns the part about
 // that point by the sum of the two angles. Positive angles turn the x axis toward the y axis.
@@ -74,11 +74,12 @@ pub fn Alignment.position_error(
   measured_position: Point,
 ) -> PositionError {
   (wanted, actual) = @overlay(true_position, measured_position)
-  nearest = (2.0 * (actual - wanted).length()).round().to_int(0, 1 << 32)
+  rounded_error = (2.0 * (actual - wanted).length()).round().to_int(0, 1 << 32)
     else panic("an alignment's angles are finite")
 
-  turns = @turns_that_fit(true_position, measured_position, nearest)
-  if turns is some(arc) and arc.has(@pattern_rotation_degrees) { nearest } else { nearest + 1 }
+  turns = @turns_that_fit(true_position, measured_position, rounded_error)
+  fits = turns is some(arc) and arc.has(@pattern_rotation_degrees)
+  if fits { rounded_error } else { rounded_error + 1 }
 }
 
 // The point that's `move` from a hole's center toward its true position, and never past it, in the
@@ -130,15 +131,17 @@ internal fn Alignment.turns_that_fit(
 ) -> Arc? {
   on_datums = Alignment { ..self, pattern_rotation_degrees: 0.0 }
   (wanted, actual) = on_datums.overlay(true_position, measured_position)
-  reach = (F64(allowed_error) + rounding_allowance) / 2.0
-  nearest = (wanted.length() - actual.length()).abs()
-  farthest = wanted.length() + actual.length()
-  if reach < nearest { return none }
-  if reach >= farthest { return Arc { middle: 0.0, half_width: 180.0 } }
+  reach = (F64(allowed_error) + forgiven_error) / 2.0
+
+  // How near to its true position a turn can bring the hole, and how far from it.
+  least_distance = (wanted.length() - actual.length()).abs()
+  greatest_distance = wanted.length() + actual.length()
+  if reach < least_distance { return none }
+  if reach >= greatest_distance { return Arc { middle: 0.0, half_width: 180.0 } }
 
   // This is the half-angle form of the law of cosines. The usual form loses most of its digits at
   // the tiny angles that matter here.
-  rise = ((reach - nearest) * (reach + nearest)).sqrt()
-  run = ((farthest - reach) * (farthest + reach)).sqrt()
+  rise = ((reach - least_distance) * (reach + least_distance)).sqrt()
+  run = ((greatest_distance - reach) * (greatest_distance + reach)).sqrt()
   Arc { middle: degrees_between(actual, wanted), half_width: 2.0 * rise.atan2(run).to_degrees() }
 }

@@ -5,7 +5,7 @@
 // 4. the most position margin on the tightest hole, taking one that's enlarged at its largest size
 //    less its `min_rework_range`, and one that's bored by how much more error a bore could save
 //
-// For a part that goes to review, it also finds the rotation that's closest to passing every hole.
+// For a part that goes to review, it also finds the rotation that leaves the best position margin.
 //
 // Each hole is in position over one arc of rotations, so the search compares arcs. It takes no
 // steps that could miss a narrow one.
@@ -18,7 +18,9 @@ import ./hole { Diameter }
 import ./pairing { Pair }
 import ./part { Point, RotationLimit }
 
-// No two points are so far apart that their position error is larger than this.
+// No position error is larger than this. A point is at most the diagonal of the range, 2√2 times
+// `max_length`, from its center. A hole and its true position can be that far to opposite sides,
+// and the error is twice their distance. That makes 8√2, or 11.3.
 const largest_error = 12 * hole.max_length
 
 // Something that a rotation should achieve for one hole, and what that's worth.
@@ -109,13 +111,13 @@ fn widen_margin(
 
 // The rotation where the worst goal has the most to spare, or misses by the least. It starts from a
 // margin so negative that they all fit.
-fn closest_to_all(start: Alignment, goals: [Goal], limit: RotationLimit) -> F64 {
+fn minimize_worst_miss(start: Alignment, goals: [Goal], limit: RotationLimit) -> F64 {
   all_fit = best_with_margin(start, goals, limit, -largest_error)
   widen_margin(start, goals, limit, -largest_error, all_fit)
 }
 
-// Returns how many degrees to turn the pattern from `start`.
-pub fn rotation(start: Alignment, pairs: [Pair], limit: RotationLimit) -> F64 {
+// How many degrees to turn the pattern from `start`, by the order of importance above.
+pub fn preferred_rotation(start: Alignment, pairs: [Pair], limit: RotationLimit) -> F64 {
   claim -limit <= result <= limit
 
   goals = goals_for(pairs)
@@ -123,13 +125,13 @@ pub fn rotation(start: Alignment, pairs: [Pair], limit: RotationLimit) -> F64 {
 
   // If no hole fits at any rotation, the most useful picture is the one where the worst hole misses
   // by the least.
-  if best.weight == 0 { return closest_to_all(start, goals, limit) }
+  if best.weight == 0 { return minimize_worst_miss(start, goals, limit) }
 
   widen_margin(start, goals, limit, 0, best)
 }
 
 // The turn from `start` that leaves the highest least position margin, with no hole cut.
-pub fn closest_rotation(start: Alignment, pairs: [Pair], limit: RotationLimit) -> F64 {
+pub fn rotation_for_best_margin(start: Alignment, pairs: [Pair], limit: RotationLimit) -> F64 {
   claim -limit <= result <= limit
 
   goals = pairs.map(pair => Goal {
@@ -139,5 +141,5 @@ pub fn closest_rotation(start: Alignment, pairs: [Pair], limit: RotationLimit) -
     weight: 1,
   })
 
-  closest_to_all(start, goals, limit)
+  minimize_worst_miss(start, goals, limit)
 }

@@ -7,7 +7,7 @@ part proofs/hole
 
 import json { Json }
 
-// Ten meters. Beyond that, an alignment's rounding could outgrow what alignment.stet allows for.
+// Ten meters. Beyond that, an alignment's rounding could outgrow the picometer that it forgives.
 pub const max_length = 10_000_000
 
 pub type Diameter = Int where 1 <= it <= max_length
