@@ -36,11 +36,6 @@ None.
 - The clocking feature's distance is compared exactly, and only the message rounds it. So one that's
   1000.4 off is refused, though its message shows 1000. If it's drawn, one that's measured exactly
   at the center gets the part no verdict, for giving no direction, whatever the tolerance.
-- A hole has no room for a cut, of either kind, if its diameter plus `min_cut` is above its largest
-  size less `min_rework_range`. If it's undersized, it reads "undersized", wherever it is, and the
-  part goes to review. If it's within its size limits, it passes or is out of position.
-- A hole is bored off center only if it would otherwise be out of position. One that passes, can be
-  enlarged about its center, or is oversized keeps that finding. A bore counts as rework.
 - A bore's move is a whole number, from 1 to half of the position error, rounded up. Its aim is that
   far from the measured center, straight toward the true position under the shared alignment, and
   never past it.
@@ -48,12 +43,12 @@ None.
   move, the error counts as the old one less twice the move (but no less than 0), plus the
   allowance.
 - A move's range is every diameter that passes with that error, and is at least the measured
-  diameter plus twice the move, plus the allowance, plus `min_cut`. It must be as wide as
-  `min_rework_range`. The move with the widest range is taken, and in a tie the longest. If none has
-  a range, the hole is out of position.
+  diameter plus twice the move, plus the allowance, plus `min_cut`. The move with the widest range
+  is taken, and in a tie the longest.
 - Each of a bore's two aims is rounded from the exact one, and may lie beyond 10 m.
+- A hole has no room for a cut, of either kind, if its diameter plus `min_cut` is above its largest
+  size less `min_rework_range`.
 - There's no limit on the metal that rework removes, since pilot holes are really bored out.
-- A part that rework can't save goes to engineering review, and a person decides on scrap.
 - There's no guard band for measurement uncertainty, so a value exactly on its limit passes.
 - Among the permitted rotations, the one chosen leaves the fewest holes out of position, then the
   fewest to cut in either way, then the fewest to bore off center, then the widest position margin,
@@ -69,8 +64,4 @@ None.
   undersized one with no room for a cut as one of the smallest. An engineer may allow its size, and
   then needs the pattern to fit.
 - An undersized hole has no bonus, and an oversized one has only that of the largest size.
-- A report for engineering review still shows which holes could be enlarged or bored, and where, but
-  says not to cut. It shows the rotation chosen above, so that one stray hole doesn't make the good
-  ones look bad.
-- Holes are matched by their exact ids. A hole that's missing, repeated or not on the drawing gets
-  the part no verdict, and so does an unknown field in a file, or a length with a decimal point.
+- A report for engineering review still shows which holes could be enlarged or bored, and where.

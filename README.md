@@ -1,17 +1,60 @@
 # Machined Part Acceptance
 
-A library, with a small command, that judges a ring of measured holes against its drawing. It aligns
-the measurements to the reference features, turns the whole pattern as far as the drawing permits,
-and answers **accept**, **rework** or **engineering review**, with each hole's margins and the
-diameters to which a failing hole can safely be enlarged. Where the drawing permits, a hole that
-enlarging can't save is bored off center, and the report says where to aim.
+This is a library, with a small command, that judges a machined part by a ring of measured holes,
+such as the bolt holes of a jet engine's casing. You give it the drawing and the measurements, and
+it gives one of three verdicts:
 
-## The command
+- **Accept** means that every hole is within its limits of size and position.
+- **Rework** means that cutting some holes larger will save the part. The report says how.
+- **Engineering review** means that cutting can't save the part, so a person has to decide on it.
 
-    stet build -o tmp/acceptance
-    tmp/acceptance examples/drawing.json examples/rework.json
+It first lines the measurements up with the drawing by the part's reference features, which are
+called its datums. It then turns the whole pattern of holes to fit, as far as the drawing permits,
+and judges every hole under that one alignment. NOTES.md has the finer rules.
 
-```text
+## Judging a part
+
+You need two JSON files, one for the drawing and one for the measurements. Every length in them is a
+whole number of micrometers, up to 10 m, with no decimal point. An unknown field is refused.
+
+### The drawing
+
+examples/drawing.json is a sample. A drawing has these fields:
+
+| Field | Meaning |
+|-|-|
+| `datums.center` | The `x` and `y` of the feature that locates the part, such as its pilot bore. |
+| `datums.clocking` | The `x` and `y` of the feature that orients it, such as a dowel hole. It can't be at the center. Leave it out if there's none. |
+| `max_rotation_degrees` | How far the pattern may turn either way. 0 fixes it, and 180 frees it. It must be 180 if there's no clocking feature. |
+| `clocking_distance_tolerance` | How far the measured distance from the center to the clocking feature may be from the drawn one, either way. Beyond that, the part gets no verdict. It's 1000 if it's left out, and is ignored if there's no clocking feature. |
+| `callout` | What the drawing asks of each hole, as below. |
+| `holes` | Each hole's `id`, and the `x` and `y` of its true position. A hole may have its own `callout`, which inherits nothing from the pattern's. |
+
+A callout has these fields, of which the last three are optional:
+
+| Field | Meaning |
+|-|-|
+| `min_diameter`, `max_diameter` | The limits of the hole's size. |
+| `position_tolerance` | The diameter of the circle around the true position that the hole's center must lie in. |
+| `earns_bonus` | Whether a larger hole earns extra tolerance, which is called its bonus. It's true for a tolerance at maximum material condition. |
+| `min_rework_range` | How far apart the ends of a range of diameters must be, for that range to be offered as rework. It can be up to `max_diameter` less `min_diameter`, and is 0 if it's left out. |
+| `min_cut` | The least by which a cut must increase a hole's diameter. It's 0 if it's left out. |
+| `boring_accuracy` | How far a bore's center may land from where it's aimed. Giving it permits boring off center. |
+
+### The measurements
+
+examples/rework.json is a sample. The measurements have the same `datums` as the drawing, and
+`holes` with an `id`, `x`, `y` and `diameter`. They're in the measuring machine's own coordinates,
+seen from the same side as the drawing. Each hole must be drawn once and measured once, under
+exactly the same id. If the drawing has no clocking feature, a measured one is ignored, even at the
+center, but it still has to be a point within 10 m.
+
+### Running the command
+
+Build the command with `stet build -o tmp/acceptance`, and give it the two files:
+
+```console
+$ tmp/acceptance examples/drawing.json examples/rework.json
 REWORK: enlarge the marked holes about their present centers
 Least margins, in micrometers: size -12, position -36
 Rotation, in degrees: -1.299935 to the datums, then -0.013731 to fit the pattern
@@ -27,38 +70,62 @@ H7        8035         35         65        56     35     179  pass
 H8        8029         29         71        36     29     193  pass
 ```
 
-`position` is the hole's position error. As on a drawing, it's a diameter: twice the distance from
-the true position. `margin` is the tolerance plus the bonus, less that error. `--json` prints the
-same report as JSON.
+The exit code is 0 for accept, 3 for rework and 4 for engineering review. It's 2 if the input can't
+be judged, and 1 if the report couldn't be written. `--json` prints the same report as JSON.
 
-A position error is rounded up to a whole micrometer, after a picometer is forgiven, so a hole
-that's exactly on its limit passes. Lengths are limited to 10 m so that floating-point rounding
-stays below that picometer. The rotation is chosen by those same rounded errors. So permitting more
-of it never makes a verdict worse, and rounding leaves no exception to that.
+### Reading the report
 
-A hole that rework can't save reads "oversized", "undersized" or "out of position", and sends the
-part to review. It's "undersized", wherever it is, if it's too small and has no room for `min_cut`.
-In JSON, those findings have the `type` "oversized", "undersized" and "out_of_position".
+Each row describes a hole as it was measured. `above min` and `below max` are its margins of size.
+`position` is its position error, which is twice its distance from its true position, since the
+tolerance is a diameter. `margin` is the tolerance plus the bonus, less that error. A margin is
+negative past its limit. The last column is one of these findings:
 
-A report for review is turned to lose the fewest holes, which can make the others look worse than
-they need to. So it has one more line, which is `best_position_margin` in JSON:
+| Finding | Its `type` in JSON | Meaning |
+|-|-|-|
+| pass | `pass` | The hole is good as it stands. |
+| enlarge | `enlarge` | The hole will pass if it's enlarged about its present center, to any diameter in the range. |
+| bore | `bore` | Enlarging can't save the hole, but boring it off center can. |
+| oversized | `oversized` | The hole is too large, wherever it is. |
+| undersized | `undersized` | The hole is too small, and `min_cut` leaves it no range that's wide enough, wherever it is. |
+| out of position | `out_of_position` | The hole is too far from its true position, and no permitted cut can save it. |
 
-```text
-Least margins, in micrometers: size 20, position -420
-Best position margin at any permitted rotation, in micrometers: -100
-```
-
-That's the highest that the least position margin can be under any one permitted rotation, with
-every hole at its measured size.
+Any of the last three sends the part to review.
 
 Enlarging is taken to be done by a tool that follows the hole, so its ranges take no account of
 `boring_accuracy`. A shop whose tool may stray should set `min_rework_range`, and cut above the low
 end of the range.
 
-If a callout gives a `boring_accuracy`, a hole that would be out of position may be saved by a
-larger one that's nearer its true position, and takes in all of the old one. NOTES.md has the rule.
+### A part that goes to review
 
-```text
+On this part, every hole is 160 micrometers too far along the x axis:
+
+```console
+$ tmp/acceptance examples/four_holes/drawing.json examples/four_holes/shifted.json
+ENGINEERING REVIEW: enlarging can't save this part, so cut nothing yet
+Least margins, in micrometers: size 20, position -420
+Best position margin at any permitted rotation, in micrometers: -100
+Rotation, in degrees: 0.000000 to the datums, then -0.022918 to fit the pattern
+
+hole  diameter  above min  below max  position  bonus  margin  finding
+H1        8020         20         80       453     20    -233  out of position
+H2        8020         20         80       640     20    -420  out of position
+H3        8020         20         80       453     20    -233  out of position
+H4        8020         20         80         1     20     219  pass
+```
+
+The pattern is turned to lose the fewest holes, which can make the others look worse than they need
+to. So a report for review also gives the best position margin, which is `best_position_margin` in
+JSON. That's the highest that the least position margin can be under any one permitted rotation,
+with every hole at its measured size.
+
+### A hole that's bored off center
+
+If a callout gives a `boring_accuracy`, a hole that would be out of position may be saved by boring
+a larger one that's nearer its true position, and takes in all of the old one. On this part, H1 is
+160 micrometers too far from the center:
+
+```console
+$ tmp/acceptance examples/four_holes/boring_drawing.json examples/four_holes/stray.json
 REWORK: cut the marked holes, off center where shown
 Least margins, in micrometers: size 20, position -100
 Rotation, in degrees: -90.000000 to the datums, then 0.000000 to fit the pattern
@@ -72,36 +139,18 @@ H4        8020         20         80         0     20     220  pass
 Bore H1 at (500000, 1000135) as measured, or (400135, 0) on the datums
 ```
 
-The first aim is in the measuring machine's coordinates. The second is in the drawing's, with the
-part aligned by its center and clocking feature alone, without the pattern's further turn. It's left
-out if the drawing has no clocking feature. Errors, bonuses and margins still describe the holes as
-measured. In JSON, the finding has the `type` "bore", with `move`, `min_diameter` and
-`max_diameter`, and the aims are `bore_as_measured` and `bore_on_datums`, beside the hole's `id`.
+The last line says where to aim. The first aim is in the measuring machine's coordinates. The second
+is in the drawing's, with the part aligned by its datums alone, without the pattern's further turn.
+It's left out if the drawing has no clocking feature. In JSON, the finding has a `move`, a
+`min_diameter` and a `max_diameter`, and the aims are `bore_as_measured` and `bore_on_datums`,
+beside the hole's `id`.
 
-The exit code is 0 for accept, 3 for rework and 4 for engineering review. It's 2 if the input can't
-be judged, and 1 if the report couldn't be written.
+### Rounding
 
-## The input
-
-Both files are JSON, and examples/ has samples. Every length is a whole number of micrometers, up to
-10 m. The drawing has:
-
-| Field | Meaning |
-|-|-|
-| `datums.center` | The `x` and `y` of the feature that locates the part, such as its pilot bore |
-| `datums.clocking` | The feature that orients it, such as a dowel hole. Leave it out if there's none |
-| `max_rotation_degrees` | How far the pattern may turn either way. 0 fixes it, and 180 frees it, as it must be if there's no clocking feature |
-| `clocking_distance_tolerance` | How far the measured distance from center to clocking feature may be from the drawn one, either way. Beyond that, the part gets no verdict. It's 1000 if left out, and ignored if there's no clocking feature |
-| `callout` | `min_diameter`, `max_diameter`, `position_tolerance` (a diameter) and `earns_bonus`, which is true for a tolerance at maximum material condition |
-| `callout.min_rework_range` | The room to leave for error in the size of a cut. A hole is offered rework only if the range's upper end less its lower end is at least this. It can be up to `max_diameter` less `min_diameter`, and is 0 if left out, in a hole's own callout too |
-| `callout.min_cut` | The least by which a cut must increase a hole's diameter. No range starts below the measured diameter plus this, and a bore off center takes at least half of it from every side. A hole that fails is given up if that leaves no range, or one narrower than `min_rework_range`. It's 0 if left out, in a hole's own callout too |
-| `callout.boring_accuracy` | How far a bore's center may land from where it's aimed. If it's left out, holes keep their centers. A hole's own callout doesn't inherit it |
-| `holes` | Each hole's `id`, `x` and `y`, and its own `callout` if it differs from the pattern's. That callout is whole, and inherits nothing |
-
-The measurements have the same `datums`, and `holes` with an `id`, `x`, `y` and `diameter`. They're
-in the measuring machine's own coordinates, seen from the same side as the drawing. If the drawing has
-no clocking feature, a measured one is ignored, even at the center, but it still has to be a point
-within 10 m.
+A position error is rounded up to a whole micrometer, after one picometer is forgiven, so a hole
+that's exactly on its limit passes. Lengths are limited to 10 m so that floating-point rounding
+stays below that picometer. The rotation is chosen by those same rounded errors, so rounding can't
+make a verdict worse when more rotation is permitted.
 
 ## The library
 
@@ -131,74 +180,39 @@ pub fn print_rework(drawing: Str, measurements: Str) {
 }
 ```
 
-## What's proved, and what's tested
+## What's proved, and what's only tested
 
-The proofs take the alignment to the datums and each hole's position error as given, since that
-geometry is only tested. What they say of a hole holds at the rotation in its report. That no other
-rotation would do better is proved only in part, as described below.
+The proofs take the geometry's answers as given, and what they say of a hole holds at the rotation
+in its report. The claims on `inspect`, in acceptance.stet, and on `judge`, in src/hole.stet, have
+the details. These things are proved:
 
-These are proved of the part:
-- It gets a report exactly when each hole is drawn once and measured once, and any clocking feature
-  on the drawing was measured off the center, at its drawn distance within the tolerance.
-- Every hole is judged by its own limits and measurement, under one shared alignment. That turns the
-  pattern no further from its datums than the drawing permits.
-- It's accepted exactly when every hole passes, which is when neither least margin is negative. It
-  goes to review exactly when a hole reads oversized, undersized or out of position.
-- It's sent to rework only if the suggested cuts leave every hole good. For a bore off center, that
-  goes by the error that NOTES.md says its move leaves.
-- Each hole's bonus and margins follow exactly from its size and position error, and the part's two
-  margins are the least of its holes'.
-- Only reports for review have a best position margin, and they all do. It's never below the least
-  position margin, and one permitted rotation really leaves that much on every hole. That none
-  leaves more is only tested.
+- A part gets a report exactly when its holes and its clocking feature match its drawing.
+- Every hole is judged by its own callout and measurement, under one alignment, which turns the
+  pattern no further than the drawing permits.
+- Each finding, bonus and margin follows exactly from the hole's size and position error, and the
+  verdict and the least margins follow from those. A part is accepted exactly when every hole is
+  within its limits, and an oversized hole never passes and is never offered a cut.
+- Every rework range only removes metal, stays within the size limits, meets `min_cut` and
+  `min_rework_range`, and makes the hole pass. That takes enlarging to keep the hole's center, and a
+  bore to leave the error that NOTES.md gives for its move. A hole is given up only if it has no
+  such range.
+- A hole is bored only if its callout permits that and enlarging can't save it, and the move is the
+  one with the widest range. Just the bores have aims, each from its own hole and move.
+- One permitted rotation really leaves the best position margin, which is never below the least one.
+- The search gives each rotation a score, and if any rotation would pass a part or let rework save
+  it, so does the one with the highest score.
 
-These are proved of each hole, whatever the verdict:
-- It passes exactly when its size is within limits and its position error is within its tolerance
-  plus any bonus. An oversized hole never passes, and is never offered a cut.
-- Every rework range makes the hole larger, stays within the size limits, is at least
-  `min_rework_range` wide, and starts at least `min_cut` above the measured diameter.
-- A range for enlarging has exactly the diameters that leave `min_cut` and would pass, if the cut
-  keeps the hole's center.
-- It's bored off center only if its callout permits that, and enlarging has no range that's wide
-  enough. The bore's range has exactly the diameters that meet NOTES.md's rule for its move. No
-  other move has a wider range, and no longer move has one as wide.
-- A bore that lands no further from the old center than its move and its accuracy, with a micrometer
-  to spare for rounding its aim, takes at least half of `min_cut` from every side of the old hole.
-- Every bore has its aims, worked out from its own hole and move, and no other hole has any. Where
-  the aims come out is only tested.
-- It's called out of position only if its position margin is negative, and no such range would save
-  it, by enlarging or by any permitted bore.
-- It's called undersized exactly when it's too small, and `min_cut` leaves it no range that's wide
-  enough, wherever it is.
-- At the same rotation, `min_cut` can only raise a range's start, change a bore's move, or give the
-  hole up because its range is then too narrow or gone. A small hole that it leaves no room is then
-  called undersized, even if it was out of position.
+These things are only tested:
 
-To choose the rotation, a search gives each one a score. For any number of holes, it's proved that a
-higher score means fewer holes that rework can't bring into position, then fewer to cut, and then
-fewer to bore off center. A hole that reads oversized or undersized counts there as one of the
-nearest good size. So if any rotation would pass a part, or let rework save it, so does the one with
-the highest score. That the search finds the highest score is only tested.
+- The geometry is right. It uses floating point to align the part to its datums, and to find each
+  position error, each aim and the turns at which a hole fits.
+- The search finds the highest score, and then the widest margin, and no rotation beats the best
+  position margin. Random parts are compared with a slow model that tries many rotations.
+- A bore that lands within its accuracy of either printed aim takes half of `min_cut` all around,
+  and passes.
+- A part that's cut as told is then accepted, and permitting more rotation never hurts.
+- An inspection never crashes or hangs. The proofs cover those that finish.
+- The command reads its files, words its refusals and reports, and exits as described here, and
+  another project can add the library and call it.
 
-These are only tested:
-- The geometry, which uses floating point: aligning to the datums, computing position errors, and
-  finding the turns at which a hole fits. Errors are compared with exact arithmetic, at many angles,
-  and a hole is judged to fit at just the turns that the search finds, to the last bit.
-- That a part that's cut as told is then accepted, and that more rotation never hurts. Both are also
-  tried on parts that pass or fail by less than a picometer.
-- That each aim is the nearest whole point to the exact one, and that a bore that lands within its
-  accuracy of either aim takes half of `min_cut` all around, and passes under the shared alignment.
-- That the rotation is the best one, so that no part is reworked or held needlessly, and the widest
-  margin is left. A model tries many rotations, and checks the order of preference in NOTES.md for
-  every verdict. It's run on small rings, on casings of 24 to 200 holes, and on parts that are
-  nothing like their drawings, up to 10 m, with and without each of least rework ranges, boring off
-  center and least cuts. The best position margin is compared with the model's on the same parts.
-- That an inspection never crashes or hangs. The proofs cover those that finish.
-- Reading the files, the wording and the distances in a refusal, printing the report, and the exit
-  codes.
-- That another project can add the library and call it.
-
-These are checked at run time, as a drawing or its measurements are read or built: that each number
-is in range, no id is empty, the size limits are in order and at least `min_rework_range` apart, the
-drawing has a hole, its clocking feature isn't at the center, and a drawing without one leaves the
-pattern free to turn.
+The limits on the input, such as each number's range, are checked as it's read or built.
