@@ -46,7 +46,10 @@ fn weight_at(angle: F64, arcs: [WeightedArc]) -> Int {
   })
 }
 
-test "it matches trying every angle" (steps: List<(Middle, Reach, u8)>, limit: Reach) {
+test "the heaviest overlap is the one that trying every angle gives" (
+  steps: List<(Middle, Reach, u8)>,
+  limit: Reach,
+) {
   arcs = steps.map(((middle, reach, weight)) => arc(F64(15 * middle), F64(15 * reach), weight))
   var heaviest = 0
   for step in -limit..=limit { heaviest = max(heaviest, weight_at(F64(15 * step), arcs)) }
